@@ -1,0 +1,67 @@
+// One player's side of a game: the situations that they can tell apart, and their moves.
+
+// A move is one action in one situation. A player's moves are numbered from 1, so that whatever is
+// known about them fits in a flat list.
+pub type Move = Size
+
+// Stands for a player's latest move before they have made one.
+pub const no_move: Move = 0
+
+// All the positions that look the same to a player, which game theory calls an information set.
+pub data Situation {
+  // The player's own latest move, which is the same in each of those positions.
+  previous: Move,
+  // The actions' moves are numbered in order from here.
+  first: Move,
+  actions: Set<Text>,
+}
+
+pub fn Situation.end(self) -> Int { @first + @actions.size }
+
+pub fn Situation.move_of(self, action: Str) -> Move? { @first + try @actions.position(action) }
+
+// The situations are keyed by what the player sees. Each comes after the one that holds its
+// previous move, so one pass forward or backward walks the player's whole tree.
+pub type Side {
+  pub readonly situations: Map<Text, Situation>,
+  // This counts no_move too.
+  pub readonly move_count: Size,
+}
+
+// Why a decision can't be part of a game.
+pub type Conflict =
+  | no_actions
+  | repeated_action(Text)
+  // A look-alike situation offers these actions instead.
+  | different_actions(List<Text>)
+  // A look-alike situation follows a different move of the same player.
+  | forgotten_move
+
+pub fn Side.new() -> Side { Side { situations: Map(), move_count: 1 } }
+
+// Records that the player can face these actions with this view, and returns each one's move.
+pub fn Side.meet(edit self, view: Str, actions: [Text], previous: Move) -> List<Move>
+    fails Conflict {
+  offered = distinct(actions)
+  if @situations.get(view) is some(known) {
+    if known.actions != offered { fail :different_actions(known.actions.keys()) }
+    if known.previous != previous { fail :forgotten_move }
+  } else {
+    @situations[view] = Situation { previous, first: @move_count, actions: offered }
+    @move_count += actions.size
+  }
+
+  situation = @situations[view]
+  actions.map(action => situation.move_of(action) else panic("the actions were just compared"))
+}
+
+fn distinct(actions: [Text]) -> Set<Text> fails Conflict {
+  if actions.is_empty() { fail :no_actions }
+
+  var seen = Set<Text>()
+  for action in actions {
+    if not seen.add(action) { fail :repeated_action(action) }
+  }
+
+  seen
+}
