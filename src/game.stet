@@ -1,0 +1,112 @@
+// Explores a caller's rules once, checks them, and keeps the game in sequence form: each player's
+// own tree of moves, and a sparse table of what each pair of last moves pays. Walking that gives
+// the same values as walking the game's tree, in less time and with no recursion.
+
+import ./refusal { BadDecision, Problem, Refusal, Step, max_payoff }
+import ./rules { Decision, Outcome, Player, Turn }
+import ./side { Move, Side, no_move }
+import ./weights
+
+// A game that has passed every check. Its copies share their memory.
+pub type Game { sides: Frozen<[Side; 2]>, endings: Frozen<List<Ending>> }
+
+// Stands for all the plays that end with this last move by each player. The payoff is the sum of
+// theirs, each multiplied by the probability of its chance events.
+data Ending { moves: [Move; 2], payoff: F64 }
+
+// How a position was reached.
+data Route { moves: [Move; 2], probability: F64, length: Size }
+
+data Position<State: Owned> { state: State, route: Route, last_step: Step? }
+
+type Explorer<State: Owned> {
+  sides: [Side; 2],
+  payoffs: Map<[Move; 2], F64>,
+  // A stack, on which a position's first successor ends up on top.
+  unexplored: List<Position<State>>,
+}
+
+// Builds a game by calling `rules` on `start` and on every position that can follow it. Every play
+// has to end. If the rules may not, set max_positions, or this runs until memory is full.
+pub fn Game.new<State: Owned, E>(
+  take start: State,
+  rules: fn(State) -> Turn<State> fails E,
+  max_positions: Size? = none,
+) -> Game fails Refusal | E {
+  route = Route { moves: [no_move; 2], probability: 1.0, length: 0 }
+  var explorer = Explorer<State> {
+    sides: [Side.new(), Side.new()],
+    payoffs: Map(),
+    unexplored: [Position { state: start, route, last_step: none }],
+  }
+
+  var path = List<Step>(), explored = 0
+  while explorer.unexplored.pop() is some(position) {
+    if position.last_step is some(step) {
+      path.truncate(position.route.length - 1)
+      path.push(step)
+    }
+
+    explored += 1
+    if max_positions is some(limit) and explored > limit {
+      fail Refusal { problem: :too_many_positions, path }
+    }
+
+    turn = rules(position.state)
+    explorer.add(turn, position.route) catch problem { fail Refusal { problem, path } }
+  }
+
+  endings = explorer.payoffs.map((moves, payoff) => Ending { moves, payoff })
+  Game { sides: Frozen.of(take explorer.sides), endings: Frozen.of(endings) }
+}
+
+fn Explorer.add(edit self, take turn: Turn<State>, route: Route) fails Problem {
+  match take turn {
+    :payoff(payoff) => @add_payoff(payoff, route)
+    :chance(outcomes) => @add_chance(outcomes, route)
+    :decision(decision) => @add_decision(decision, route)
+  }
+}
+
+fn Explorer.add_payoff(edit self, payoff: F64, route: Route) fails Problem {
+  if not payoff.abs() <= max_payoff { fail :bad_payoff(payoff) }
+  @payoffs.get_or_insert(route.moves, 0.0) += route.probability * payoff
+}
+
+fn Explorer.add_chance(edit self, take outcomes: List<Outcome<State>>, route: Route) fails Problem {
+  shares = weights.shares(outcomes.map(outcome => outcome.weight)) else fail :bad_weights
+  while outcomes.pop() is some(outcome) {
+    if outcome.weight == 0.0 { continue }
+
+    index = outcomes.size
+    probability = route.probability * shares[index]
+    @push(take outcome.next, Route { ..route, probability }, :outcome(index))
+  }
+}
+
+fn Explorer.add_decision(edit self, take decision: Decision<State>, route: Route) fails Problem {
+  Decision { player, view, actions } = take decision
+  names = actions.map(action => action.name)
+  moves = @sides[Int(player)].meet(view, names, route.moves[Int(player)]) catch conflict {
+    fail :bad_decision(BadDecision { player, view, conflict })
+  }
+
+  var rest = take actions
+  while rest.pop() is some(action) {
+    var next_route = route
+    next_route.moves[Int(player)] = moves[rest.size]
+    @push(take action.next, next_route, :action(take action.name))
+  }
+}
+
+// Queues a position that's one step further than its route's length says.
+fn Explorer.push(edit self, take state: State, route: Route, take step: Step) {
+  longer = Route { ..route, length: route.length + 1 }
+  @unexplored.push(Position { state, route: longer, last_step: step })
+}
+
+internal fn Game.side(self, player: Player) -> read Side { @sides.value[Int(player)] }
+
+// Returns the view of each situation in which the player decides, in the order that they were
+// found.
+pub fn Game.views(self, player: Player) -> List<Text> { @side(player).situations.keys() }

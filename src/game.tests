@@ -1,0 +1,93 @@
+import ./trees { Tree, pennies, turn }
+
+fn choice(player: Player, view: Str, names: [Str]) -> Tree {
+  :ask(player, view, names.map(name => (Text(name), Tree.pay(0.0))))
+}
+
+fn coin(heads: Tree, tails: Tree) -> Tree { :draw([(1.0, heads), (1.0, tails)]) }
+
+fn complaint(tree: Tree) -> Text {
+  _ = tree.game() catch refusal { return "{refusal}" }
+  "accepted"
+}
+
+test "positions that look alike are one situation" {
+  game = pennies(1.0).game()
+  expect game.views(:first) == ["hide"] and game.views(:second) == ["guess"]
+}
+
+test "the two players' views are kept apart" {
+  game = coin(choice(:first, "x", ["a"]), choice(:second, "x", ["b"])).game()
+  expect game.views(:first) == ["x"] and game.views(:second) == ["x"]
+}
+
+test "plays with the same last moves are merged, weighted by chance" {
+  game = Tree.draw([(1.0, :pay(8.0)), (3.0, coin(:pay(-8.0), :pay(16.0)))]).game()
+  expect game.endings.value == [Ending { moves: [no_move; 2], payoff: 5.0 }]
+}
+
+test "different actions in look-alike situations are refused, with the path to them" {
+  later = Tree.ask(:first, "go", [("on", choice(:second, "x", ["a", "c"]))])
+  expect complaint(coin(coin(:pay(0.0), choice(:second, "x", ["a", "b"])), later))
+    == "after outcome 1, 'on': the second player, who sees 'x', is offered other actions in a "
+      + "look-alike situation: 'a', 'b'"
+}
+
+test "a player who forgets their own action or an earlier view is refused" {
+  later = choice(:first, "later", ["a", "b"])
+  tree = each(
+    Tree.ask(:first, "start", [("left", later), ("right", later)]),
+    Tree.ask(:first, "later", [("a", later), ("b", :pay(0.0))]),
+    coin(:ask(:first, "heads", [("on", later)]), :ask(:first, "tails", [("on", later)])),
+  )
+  expect complaint(tree).contains("the first player, who sees 'later', has forgotten something")
+}
+
+test "a decision needs actions, with different names" {
+  expect complaint(choice(:first, "x", []))
+    == "at the start: the first player, who sees 'x', has no actions"
+  expect complaint(choice(:first, "x", ["a", "a"]))
+    == "at the start: the first player, who sees 'x', is offered 'a' twice"
+}
+
+test "a payoff that could overflow, or isn't a number, is refused" {
+  expect Tree.pay(each(1e271, -F64.infinity(), 0.0 / 0.0)).game() fails Refusal {
+    problem: :bad_payoff(_),
+    ..,
+  }
+
+  expect complaint(:pay(-max_payoff)) == "accepted"
+}
+
+test "chance needs weights that make probabilities" {
+  weights: List<F64> = each([], [0.0], [2.0, -1.0], [F64.infinity()], [1.0, 0.0 / 0.0])
+  expect Tree.draw(weights.map(weight => (weight, Tree.pay(0.0)))).game() fails Refusal {
+    problem: :bad_weights,
+    ..,
+  }
+}
+
+test "an outcome that can't happen isn't explored" {
+  game = Tree.draw([(0.0, choice(:first, "x", [])), (1.0, :pay(1.0))]).game()
+  expect game.views(:first).is_empty()
+}
+
+test "max_positions stops an endless game, and lets one of that size through" {
+  expect Game.new(0, n => Turn.chance([Outcome { next: n }]), max_positions: 100) fails Refusal {
+    problem: :too_many_positions,
+    ..,
+  }
+
+  expect Game.new(pennies(1.0), turn, max_positions: 6) fails Refusal {
+    problem: :too_many_positions,
+    ..,
+  }
+
+  expect Game.new(pennies(1.0), turn, max_positions: 7).views(:first) == ["hide"]
+}
+
+data Broken {}
+
+fn broken_rules(_state: Int) -> Turn<Int> { fail Broken {} }
+
+expect Game.new(0, broken_rules) fails Broken {}
