@@ -110,3 +110,18 @@ internal fn Game.side(self, player: Player) -> read Side { @sides.value[Int(play
 // Returns the view of each situation in which the player decides, in the order that they were
 // found.
 pub fn Game.views(self, player: Player) -> List<Text> { @side(player).situations.keys() }
+
+// Returns what each of the player's moves gains in the plays where it's their last, weighted by how
+// likely chance and the opponent are to go along.
+internal fn Game.final_gains(self, player: Player, opponent_reach: [F64]) -> List<F64> {
+  own = Int(player)
+  other = Int(player.opponent())
+  sign = if player is :first { 1.0 } else { -1.0 }
+
+  var gains = List.filled(@side(player).move_count, 0.0)
+  for ending in @endings.value {
+    gains[ending.moves[own]] += sign * ending.payoff * opponent_reach[ending.moves[other]]
+  }
+
+  gains
+}

@@ -65,3 +65,15 @@ fn distinct(actions: [Text]) -> Set<Text> fails Conflict {
 
   seen
 }
+
+// Takes each move's probability in its own situation. Returns the probability that the player makes
+// that move and all of theirs before it, if chance and the opponent allow.
+pub fn Side.reach(self, probabilities: [F64]) -> List<F64> {
+  var reach = List.filled(@move_count, 1.0)
+  for _, situation in @situations {
+    before = reach[situation.previous]
+    for move in situation.first..situation.end() { reach[move] = before * probabilities[move] }
+  }
+
+  reach
+}

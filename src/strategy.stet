@@ -1,0 +1,83 @@
+// One player's way to play a game, and the best that an opponent can do against it.
+
+import ./game { Game }
+import ./rules { Player }
+import ./side { no_move }
+import ./weights
+
+// It holds one probability for each of the player's moves. So it has nowhere to keep one for an
+// illegal action, or a second one for a look-alike situation.
+pub type Strategy { game: Game, pub readonly player: Player, probabilities: List<F64> }
+
+// The weights that were given for this view don't make probabilities.
+pub data BadWeights { view: Text }
+
+BadWeights is Shown {
+  fn text(self) -> Text {
+    "at '{@view}': a strategy needs finite weights, none below 0 and one above 0"
+  }
+}
+
+// Builds a strategy of the caller's own. `weight` is given a view and one of its legal actions, and
+// each action is played in proportion to its weight.
+pub fn Strategy.new(game: Game, player: Player, weight: fn(Str, Str) -> F64) -> Strategy
+    fails BadWeights {
+  var probabilities: List<F64> = [1.0]  // This one is for no_move.
+  for view, situation in game.side(player).situations {
+    given = situation.actions.map(action => weight(view, action))
+    probabilities.append(weights.shares(given) else fail BadWeights { view })
+  }
+
+  Strategy { game, player, probabilities }
+}
+
+// Returns the view of each situation in which the player decides.
+pub fn Strategy.views(self) -> List<Text> { @game.views(@player) }
+
+// Returns each legal action with its probability, or none if the player never has this view.
+pub fn Strategy.mix(self, view: Str) -> Map<Text, F64>? {
+  situation = try @game.side(@player).situations.get(view)
+  var mix = Map<Text, F64>()
+  for index in 0..situation.actions.size {
+    mix[situation.actions.key_at(index)] = @probabilities[situation.first + index]
+  }
+
+  mix
+}
+
+// Returns 0 for an action that isn't legal there, and none if the player never has this view.
+pub fn Strategy.probability(self, view: Str, action: Str) -> F64? {
+  situation = try @game.side(@player).situations.get(view)
+  move = situation.move_of(action) else return 0.0
+  @probabilities[move]
+}
+
+// A perfect opponent's strategy, and what it wins for that opponent in an average play.
+pub data BestResponse { strategy: Strategy, value: F64 }
+
+// The opponent knows this strategy, but sees no more of a play than the rules show. It picks one
+// action in each situation, which is the first of those that tie.
+pub fn Strategy.best_response(self) -> BestResponse {
+  opponent = @player.opponent()
+  side = @game.side(opponent)
+  var values = @game.final_gains(opponent, @reach())
+  var probabilities = List.filled(side.move_count, 0.0)
+  probabilities[no_move] = 1.0
+
+  // Going backward, a move's value has all that follows it by the time that it's compared.
+  for index in reverse 0..side.situations.size {
+    situation = side.situations.value_at(index)
+    best = situation.first + position_of_best(values[situation.first..situation.end()])
+    probabilities[best] = 1.0
+    values[situation.previous] += values[best]
+  }
+
+  strategy = Strategy { game: @game, player: opponent, probabilities }
+  BestResponse { strategy, value: values[no_move] }
+}
+
+fn position_of_best(values: [F64]) -> Size {
+  values.find_max_by(value => value) else panic("every situation has an action")
+}
+
+fn Strategy.reach(self) -> List<F64> { @game.side(@player).reach(@probabilities) }
