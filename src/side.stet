@@ -1,5 +1,7 @@
 // One player's side of a game: the situations that they can tell apart, and their moves.
 
+import ./weights
+
 // A move is one action in one situation. A player's moves are numbered from 1, so that whatever is
 // known about them fits in a flat list.
 pub type Move = Size
@@ -76,4 +78,15 @@ pub fn Side.reach(self, probabilities: [F64]) -> List<F64> {
   }
 
   reach
+}
+
+// Takes a weight for each move, and returns its share of the weight in its situation.
+pub fn Side.probabilities(self, move_weights: [F64]) -> List<F64> {
+  var shares = copy move_weights
+  shares[no_move] = 1.0
+  for _, situation in @situations {
+    weights.normalize(edit shares[situation.first..situation.end()])
+  }
+
+  shares
 }

@@ -81,3 +81,8 @@ fn position_of_best(values: [F64]) -> Size {
 }
 
 fn Strategy.reach(self) -> List<F64> { @game.side(@player).reach(@probabilities) }
+
+// Plays each move in proportion to its weight.
+internal fn from_move_weights(game: Game, player: Player, move_weights: [F64]) -> Strategy {
+  Strategy { game, player, probabilities: game.side(player).probabilities(move_weights) }
+}

@@ -1,0 +1,75 @@
+// Counterfactual regret minimization, in the form known as CFR+: the players update in turn, no
+// regret goes below 0, and iteration t counts t times in the average.
+
+import ./game { Game }
+import ./rules { Player }
+import ./side { Side }
+import ./strategy { Strategy, from_move_weights }
+
+// What a player has learned, with one number for each move in each list.
+data Learner {
+  // How much better the move would have done than what was played in its situation.
+  regrets: List<F64>,
+  // The current strategy, which is in proportion to the regrets.
+  probabilities: List<F64>,
+  // How often the move has been reached and played. The average strategy is in proportion to these.
+  usage: List<F64>,
+}
+
+pub type Solver { game: Game, learners: [Learner; 2], pub readonly iterations: Size }
+
+pub fn Solver.new(game: Game) -> Solver {
+  learners = [Learner.new(game.side(:first)), Learner.new(game.side(:second))]
+  Solver { game, learners, iterations: 0 }
+}
+
+// Runs this many more iterations.
+pub fn Solver.run(edit self, iterations: Size) {
+  for _ in 0..iterations {
+    @iterations += 1
+    @update(:first)
+    @update(:second)
+  }
+}
+
+// Returns the player's average strategy so far. That's the one that approaches balance, while the
+// current one may go on swinging around it.
+pub fn Solver.average(self, player: Player) -> Strategy {
+  from_move_weights(@game, player, @learners[Int(player)].usage)
+}
+
+// Has the player learn from the opponent's current strategy, which then joins the opponent's
+// average.
+fn Solver.update(edit self, player: Player) {
+  opponent = player.opponent()
+  reach = @game.side(opponent).reach(@learners[Int(opponent)].probabilities)
+  @learners[Int(opponent)].count_usage(reach, F64(@iterations))
+  @learners[Int(player)].learn(@game.side(player), @game.final_gains(player, reach))
+}
+
+fn Learner.new(side: Side) -> Learner {
+  zeros = List.filled(side.move_count, 0.0)
+  Learner { regrets: zeros, probabilities: side.probabilities(zeros), usage: zeros }
+}
+
+fn Learner.count_usage(edit self, reach: [F64], weight: F64) {
+  for move, probability in reach { @usage[move] += weight * probability }
+}
+
+fn Learner.learn(edit self, side: Side, take final_gains: List<F64>) {
+  // Going backward, a move's value has all that follows it by the time that it's compared.
+  var values = take final_gains
+  for index in reverse 0..side.situations.size {
+    situation = side.situations.value_at(index)
+    var expected = 0.0
+    for move in situation.first..situation.end() { expected += @probabilities[move] * values[move] }
+
+    for move in situation.first..situation.end() {
+      @regrets[move] = max(@regrets[move] + (values[move] - expected), 0.0)
+    }
+
+    values[situation.previous] += expected
+  }
+
+  @probabilities = side.probabilities(@regrets)
+}
