@@ -2,3 +2,39 @@
 // counterfactual regret minimization, and measures how much a perfect opponent could exploit them.
 
 pub module
+
+import ./src/game
+import ./src/refusal
+import ./src/rules
+import ./src/side
+import ./src/solver
+import ./src/strategy
+
+// Describing a game
+pub type Player = rules.Player
+pub type Turn<State: Owned> = rules.Turn<State>
+pub type Outcome<State: Owned> = rules.Outcome<State>
+pub type Decision<State: Owned> = rules.Decision<State>
+pub type Action<State: Owned> = rules.Action<State>
+pub type Game = game.Game
+
+// Solving it
+pub type Solver = solver.Solver
+pub type Report = solver.Report
+pub type Strategy = strategy.Strategy
+pub type BestResponse = strategy.BestResponse
+
+// Failures
+pub type Refusal = refusal.Refusal
+pub type Problem = refusal.Problem
+pub type Step = refusal.Step
+pub type BadDecision = refusal.BadDecision
+pub type Conflict = side.Conflict
+pub type BadWeights = strategy.BadWeights
+
+// Solves a game in one run. To watch the gap and go on for longer, use a Solver.
+pub fn solve(game: Game, iterations: Size) -> Report {
+  var solver = Solver.new(game)
+  solver.run(iterations)
+  solver.report()
+}

@@ -4,7 +4,7 @@
 import ./game { Game }
 import ./rules { Player }
 import ./side { Side }
-import ./strategy { Strategy, from_move_weights }
+import ./strategy { BestResponse, Strategy, from_move_weights }
 
 // What a player has learned, with one number for each move in each list.
 data Learner {
@@ -36,6 +36,30 @@ pub fn Solver.run(edit self, iterations: Size) {
 // current one may go on swinging around it.
 pub fn Solver.average(self, player: Player) -> Strategy {
   from_move_weights(@game, player, @learners[Int(player)].usage)
+}
+
+// The average strategies, and how far they are from balance.
+pub data Report {
+  first: Strategy,
+  second: Strategy,
+  // What the first player wins in an average play when both follow those strategies.
+  value: F64,
+  against_first: BestResponse,
+  against_second: BestResponse,
+  // The sum of the best responses' values, which is what the two players together could gain by
+  // each switching alone. It's 0 at an exact balance, give or take rounding.
+  gap: F64,
+}
+
+// This takes about as long as a few iterations, and doesn't affect later ones.
+pub fn Solver.report(self) -> Report {
+  first = @average(:first)
+  second = @average(:second)
+  value = first.value_against(second)
+  against_first = first.best_response()
+  against_second = second.best_response()
+  gap = against_first.value + against_second.value
+  Report { first, second, value, against_first, against_second, gap }
 }
 
 // Has the player learn from the opponent's current strategy, which then joins the opponent's

@@ -44,3 +44,19 @@ test "a situation that the player always avoids gets even probabilities" {
   expect solver.average(:first).probability("start", "on") == 0.0
   expect solver.average(:first).probability("later", "worse") == 0.5
 }
+
+test "a report has each best response, and the gap between them" {
+  report = Solver.new(pennies(3.0).game()).report()
+  expect report.value == -0.5
+  expect report.against_first.value == 1.0 and report.against_second.value == 0.0
+  expect report.against_first.strategy.probability("guess", "heads") == 1.0
+  expect report.against_second.strategy.probability("hide", "tails") == 1.0
+  expect report.gap == 1.0
+}
+
+test "a game with no decisions is balanced from the start" {
+  var solver = Solver.new(Tree.draw([(1.0, :pay(4.0)), (3.0, :pay(-8.0))]).game())
+  solver.run(each(0, 3))
+  report = solver.report()
+  expect report.value == -5.0 and report.gap == 0.0 and report.first.views().is_empty()
+}

@@ -1,5 +1,6 @@
 // One player's way to play a game, and the best that an opponent can do against it.
 
+import math
 import ./game { Game }
 import ./rules { Player }
 import ./side { no_move }
@@ -78,6 +79,14 @@ pub fn Strategy.best_response(self) -> BestResponse {
 
 fn position_of_best(values: [F64]) -> Size {
   values.find_max_by(value => value) else panic("every situation has an action")
+}
+
+// Returns what this strategy wins in an average play against one of the opponent's in the same
+// game.
+internal fn Strategy.value_against(self, other: Strategy) -> F64 {
+  require other.player != @player
+
+  math.dot(@game.final_gains(@player, other.reach()), @reach())
 }
 
 fn Strategy.reach(self) -> List<F64> { @game.side(@player).reach(@probabilities) }
