@@ -63,3 +63,70 @@ pub fn most_winnings(tree: Tree, player: Player, other: Table) -> F64 {
 
   most
 }
+
+// CFR+ on the tree itself. Each array has a table for each player.
+type Trainer { regrets: [Table; 2], usage: [Table; 2], current: [Table; 2] }
+
+// Returns each player's average strategy.
+pub fn train(tree: Tree, iterations: Int) -> [Table; 2] {
+  zeros = [legal_actions(tree, :first), legal_actions(tree, :second)]
+  var trainer = Trainer { regrets: zeros, usage: zeros, current: in_proportion(zeros) }
+  for iteration in 1..=iterations {
+    for player in Player.all {
+      _ = trainer.walk(tree, player, 1.0, 1.0, F64(iteration))
+      for view, row in zeros[Int(player)] {
+        for name, _ in row {
+          edit regret = trainer.regrets[Int(player)][view][name]
+          regret = max(regret, 0.0)
+        }
+      }
+
+      trainer.current = in_proportion(trainer.regrets)
+    }
+  }
+
+  in_proportion(trainer.usage)
+}
+
+// Returns the tree's value to the learner. `luck` and `reach` are how likely chance and the
+// opponent are to come here.
+fn Trainer.walk(edit self, tree: Tree, learner: Player, luck: F64, reach: F64, weight: F64) -> F64 {
+  var value = 0.0
+  match tree {
+    :pay(payoff) => value = if learner is :first { payoff } else { -payoff }
+    :draw(branches) => for (odds, next) in branches {
+      share = odds / branches.sum(branch => branch.0)
+      if share > 0.0 {
+        value += share * @walk(next, learner, luck * share, reach, weight)
+      }
+    }
+    :ask(who, view, branches) if who == learner => {
+      values = branches.map(((_, next)) => @walk(next, learner, luck, reach, weight))
+      for at, (name, _) in branches { value += @current[Int(who)][view][name] * values[at] }
+      for at, (name, _) in branches {
+        @regrets[Int(who)][view][name] += luck * reach * (values[at] - value)
+      }
+    }
+    :ask(who, view, branches) => for (name, next) in branches {
+      share = @current[Int(who)][view][name]
+      @usage[Int(who)][view][name] += weight * reach * share
+      value += share * @walk(next, learner, luck, reach * share, weight)
+    }
+  }
+
+  value
+}
+
+fn in_proportion(tables: [Table; 2]) -> [Table; 2] {
+  var shares = tables
+  for who, rows in tables {
+    for view, row in rows {
+      total = row.values().sum()
+      for name, amount in row {
+        shares[who][view][name] = if total > 0.0 { amount / total } else { 1.0 / F64(row.size) }
+      }
+    }
+  }
+
+  shares
+}

@@ -1,0 +1,47 @@
+import hidden_strategies { Player, Solver, solve }
+import ../src/trees { Tree, pennies }
+import ./plain { train }
+import ./random_games { random_game }
+
+test "the averages are those of CFR+ on the game's tree" (seed: u32, iterations: u8) {
+  tree = random_game(seed)
+  expected = train(tree, iterations % 16)
+  var solver = Solver.new(tree.game())
+  solver.run(iterations % 16)
+
+  for player in Player.all {
+    average = solver.average(player)
+    for view, row in expected[Int(player)] {
+      for action, share in row {
+        expect average.probability(view, action) is some(found) and found.is_near(share, 1e-9)
+      }
+    }
+  }
+}
+
+test "a thousand iterations bring the gap under 0.1% of the range of payoffs" (seed: u32) {
+  expect solve(random_game(seed).game(), 1000).gap.is_near(0.0, 0.002)
+}
+
+test "in any game, batches give exactly the result of one run" (seed: u32, batches: [u8; 3]) {
+  game = random_game(seed).game()
+  var solver = Solver.new(game)
+  for batch in batches { solver.run(batch) }
+  expect solver.report() == solve(game, batches.sum(batch => Int(batch)))
+}
+
+fn scaled(tree: Tree, factor: F64) -> Tree {
+  match tree {
+    :pay(payoff) => :pay(payoff * factor)
+    :draw(branches) => :draw(branches.map(((weight, next)) => (weight, scaled(next, factor))))
+    :ask(player, view, branches) =>
+      :ask(player, view, branches.map(((name, next)) => (name, scaled(next, factor))))
+  }
+}
+
+test "the largest payoffs, and tiny ones, are solved as well as any" {
+  factor = each(1e270, 1e-300)
+  report = solve(scaled(pennies(0.5), factor).game(), 5000)
+  expect (report.value / factor).is_near(1.0 / 7.0, 1e-5)
+    and (report.gap / factor).is_near(0.0, 1e-3)
+}
