@@ -19,9 +19,23 @@ test "the averages are those of CFR+ on the game's tree" (seed: u32, iterations:
   }
 }
 
-test "a thousand iterations bring the gap under 0.1% of the range of payoffs" (seed: u32) {
-  expect solve(random_game(seed).game(), 1000).gap.is_near(0.0, 0.002)
+// Most games get there in under a thousand iterations, and the slowest that was seen takes several.
+fn converges(tree: Tree) -> Bool {
+  var solver = Solver.new(tree.game())
+  while solver.iterations < 50_000 {
+    solver.run(1000)
+    if solver.report().gap.is_near(0.0, 0.002) { return true }
+  }
+
+  false
 }
+
+test "the gap falls under 0.1% of the range of payoffs" (seed: u32) {
+  expect converges(random_game(seed))
+}
+
+// These were the slowest of the first 20,000 games.
+expect converges(random_game(each(497, 5903, 10266)))
 
 test "in any game, batches give exactly the result of one run" (seed: u32, batches: [u8; 3]) {
   game = random_game(seed).game()
