@@ -1,0 +1,83 @@
+// Solves games that are large, deep and wide, and prints how long each took.
+
+import hidden_strategies { Action, Decision, Game, Outcome, Player, Refusal, Report, Turn, solve }
+
+// Liar's dice, with one die each. A bid says that at least one, or both, of the dice show some
+// face, and the highest face is wild. The players take turns to bid higher or call the last bid a
+// lie.
+data Dice { faces: Int, rolls: List<Int> = [], bids: List<Int> = [], is_called: Bool = false }
+
+fn liars_dice(dice: Dice) -> Turn<Dice> {
+  if dice.rolls.size < 2 {
+    return :chance(List.filled_by(dice.faces, face => Outcome {
+      next: Dice { ..dice, rolls: dice.rolls + [face] },
+    }))
+  }
+
+  player = Player.all[dice.bids.size % 2]
+  last_bid = dice.bids.last() else -1
+  if dice.is_called {
+    matches = dice.rolls.count(roll => roll == last_bid % dice.faces or roll == dice.faces - 1)
+    was_lie = matches <= last_bid / dice.faces
+    return :payoff(if was_lie == (player is :first) { 1.0 } else { -1.0 })
+  }
+
+  var actions = List<Action<Dice>>()
+  if last_bid >= 0 {
+    actions.push(Action { name: "liar", next: Dice { ..dice, is_called: true } })
+  }
+
+  for bid in last_bid + 1..2 * dice.faces {
+    actions.push(Action { name: "bid {bid}", next: Dice { ..dice, bids: dice.bids + [bid] } })
+  }
+
+  :decision(Decision { player, view: "{dice.rolls[Int(player)]} {dice.bids}", actions })
+}
+
+const length = 200_000
+
+// The first player wins 1 by passing every time, and otherwise nothing.
+fn corridor(at: Int) -> Turn<Int> {
+  if at < 0 { return :payoff(0.0) }
+  if at == length { return :payoff(1.0) }
+
+  var actions: List<Action<Int>> = [Action { name: "pass", next: at + 1 }]
+  if at % 50_000 == 0 { actions.push(Action { name: "stop", next: -1 }) }
+  :decision(Decision { player: :first, view: "{at}", actions })
+}
+
+// The second player picks one of many prices to pay, and the least is 1.
+fn market(price: Int) -> Turn<Int> {
+  if price > 0 { return :payoff(F64(price)) }
+
+  actions = List.filled_by(length, index => Action { name: "pay {index + 1}", next: index + 1 })
+  :decision(Decision { player: :second, view: "prices", actions })
+}
+
+fn timed(name: Str, build: fn() -> Game fails Refusal) -> Report {
+  start = Clock.monotonic()
+  game = build()
+  built = Clock.monotonic()
+  report = solve(game, 300)
+  Console.print("{name}: built in {built - start}, 300 iterations in {Clock.monotonic() - built}")
+  Console.print("  value {report.value}, gap {report.gap}")
+  report
+}
+
+fn main() -> u8 {
+  dice = timed("liar's dice", () => Game.new(Dice { faces: 6 }, liars_dice))
+  deep = timed("corridor", () => Game.new(0, corridor))
+  wide = timed("market", () => Game.new(0, market))
+
+  checks = [
+    dice.first.views().size + dice.second.views().size == 24_576,
+    dice.value.is_near(-0.027, 1e-3) and dice.gap.is_near(0.0, 5e-3),
+    deep.value == 1.0 and deep.gap == 0.0,
+    // So many actions take far longer to settle. This price is from a separate CFR+ in Python.
+    wide.value.is_near(1257.773054, 1e-5) and wide.against_first.value == -1.0,
+  ]
+
+  failed = checks.find(false) else return 0
+  Log.line("check {failed} failed")
+  1
+}
