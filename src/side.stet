@@ -44,6 +44,28 @@ pub fn Side.new() -> Side { Side { situations: Map(), move_count: 1 } }
 // Records that the player can face these actions with this view, and returns each one's move.
 pub fn Side.meet(edit self, view: Str, actions: [Text], previous: Move) -> List<Move>
     fails Conflict {
+  // A view that's known is accepted exactly when its actions and the player's last move agree.
+  claim if (old @situations).get(view) is some(known) {
+    succeeds == (is_menu(actions) and known.offers_just(actions) and known.previous == previous)
+  } else {
+    succeeds == is_menu(actions)
+  }
+
+  // An action's move depends only on the view and its name, and no later call changes it.
+  claim if succeeds {
+    @situations.get(view) is some(stored)
+      and stored.offers_just(actions)
+      and stored.previous == previous
+      and result.size == actions.size
+      and every at, action in actions { stored.move_of(action) == result[at] }
+  }
+
+  claim every other: Text {
+    if (old @situations).has(other) {
+      identical(@situations.get(other), (old @situations).get(other))
+    }
+  }
+
   offered = distinct(actions)
   if @situations.get(view) is some(known) {
     if known.actions != offered { fail :different_actions(known.actions.keys()) }
@@ -58,10 +80,20 @@ pub fn Side.meet(edit self, view: Str, actions: [Text], previous: Move) -> List<
 }
 
 fn distinct(actions: [Text]) -> Set<Text> fails Conflict {
+  claim succeeds == is_menu(actions)
+  claim if succeeds {
+    every name: Text { result.has(name) == actions.has(name) }
+  }
+
   if actions.is_empty() { fail :no_actions }
 
   var seen = Set<Text>()
-  for action in actions {
+  for at, action in actions {
+    invariant every name: Text { seen.has(name) == actions[..at].has(name) }
+    invariant every i in 0..at {
+      every j in 0..i { actions[i] != actions[j] }
+    }
+
     if not seen.add(action) { fail :repeated_action(action) }
   }
 
@@ -89,4 +121,15 @@ pub fn Side.probabilities(self, move_weights: [F64]) -> List<F64> {
   }
 
   shares
+}
+
+// There's at least one action, and no two have the same name.
+pub spec fn is_menu(actions: [Text]) -> Bool {
+  actions.size > 0 and every i in 0..actions.size {
+    every j in 0..i { actions[i] != actions[j] }
+  }
+}
+
+pub spec fn Situation.offers_just(self, actions: [Text]) -> Bool {
+  every name: Text { @actions.has(name) == actions.has(name) }
 }

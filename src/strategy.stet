@@ -37,6 +37,11 @@ pub fn Strategy.views(self) -> List<Text> { @game.views(@player) }
 
 // Returns each legal action with its probability, or none if the player never has this view.
 pub fn Strategy.mix(self, view: Str) -> Map<Text, F64>? {
+  claim (result is not none) == @game.side(@player).situations.has(view)
+  claim if result is some(mix) {
+    every action: Text { mix.has(action) == @is_legal(view, action) }
+  }
+
   situation = try @game.side(@player).situations.get(view)
   var mix = Map<Text, F64>()
   for index in 0..situation.actions.size {
@@ -48,9 +53,16 @@ pub fn Strategy.mix(self, view: Str) -> Map<Text, F64>? {
 
 // Returns 0 for an action that isn't legal there, and none if the player never has this view.
 pub fn Strategy.probability(self, view: Str, action: Str) -> F64? {
+  claim (result is not none) == @game.side(@player).situations.has(view)
+  claim if result is some(share) and not @is_legal(view, action) { share == 0.0 }
+
   situation = try @game.side(@player).situations.get(view)
   move = situation.move_of(action) else return 0.0
   @probabilities[move]
+}
+
+pub spec fn Strategy.is_legal(self, view: Str, action: Str) -> Bool {
+  @game.side(@player).situations.get(view) is some(situation) and situation.actions.has(action)
 }
 
 // A perfect opponent's strategy, and what it wins for that opponent in an average play.
