@@ -25,11 +25,34 @@ pub fn Solver.new(game: Game) -> Solver {
 
 // Runs this many more iterations.
 pub fn Solver.run(edit self, iterations: Size) {
-  for _ in 0..iterations {
-    @iterations += 1
-    @update(:first)
-    @update(:second)
+  claim @iterations == old @iterations + iterations
+  claim identical(self, (old self).after(iterations))
+
+  for done in 0..iterations {
+    invariant @iterations == old @iterations + done
+    invariant identical(self, (old self).after(done))
+
+    @iterate()
   }
+}
+
+// Nothing but the solver goes into an iteration, so it can't depend on where a batch began.
+fn Solver.iterate(edit self) {
+  @iterations += 1
+  @update(:first)
+  @update(:second)
+}
+
+// The solver after this many more iterations.
+pub spec fn Solver.after(self, iterations: Int) -> Solver {
+  if iterations <= 0 { self } else { @after(iterations - 1).iterated() }
+}
+
+// A claim can't call a function that edits, so it calls this one.
+fn Solver.iterated(self) -> Solver {
+  var next = copy self
+  next.iterate()
+  next
 }
 
 // Returns the player's average strategy so far. That's the one that approaches balance, while the
