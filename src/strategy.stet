@@ -90,6 +90,10 @@ pub fn Strategy.best_response(self) -> BestResponse {
 }
 
 fn position_of_best(values: [F64]) -> Size {
+  claim if every value in values { not value.is_nan() } {
+    result < values.size and every value in values { value <= values[result] }
+  }
+
   values.find_max_by(value => value) else panic("every situation has an action")
 }
 

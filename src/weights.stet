@@ -15,8 +15,19 @@ pub fn shares(weights: [F64]) -> List<F64>? {
 
 // Replaces each weight by its share of the total, or by an equal share if they're all 0.
 pub fn normalize(edit weights: [F64]) {
+  claim if every weight in old weights { weight.is_finite() and weight >= 0.0 } {
+    every share in weights { 0.0 <= share <= 1.0 }
+  }
+
+  spec is_valid = every weight in weights { weight.is_finite() and weight >= 0.0 }
   var total = 0.0
-  for weight in weights { total += weight }
+  for at, weight in weights {
+    invariant if is_valid {
+      total >= 0.0 and every i in 0..at { weights[i] <= total }
+    }
+
+    total += weight
+  }
 
   equal_share = 1.0 / F64(weights.size)
   for edit weight in weights {
