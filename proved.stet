@@ -8,6 +8,7 @@ pub fn batches_equal_one_run(start: Solver, batches: [Size]) -> ProofOnly<Bool> 
 
   var in_batches = copy start, at_once = copy start, total = 0
   for batch in batches {
+    // The batches so far amount to one run of their total length.
     invariant total >= 0 and identical(in_batches, start.after(total))
 
     proof iterations_add_up(start, total, batch)

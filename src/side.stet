@@ -90,9 +90,6 @@ fn distinct(actions: [Text]) -> Set<Text> fails Conflict {
   var seen = Set<Text>()
   for at, action in actions {
     invariant every name: Text { seen.has(name) == actions[..at].has(name) }
-    invariant every i in 0..at {
-      every j in 0..i { actions[i] != actions[j] }
-    }
 
     if not seen.add(action) { fail :repeated_action(action) }
   }

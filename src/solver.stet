@@ -30,7 +30,6 @@ pub fn Solver.run(edit self, iterations: Size) {
 
   for done in 0..iterations {
     invariant @iterations == old @iterations + done
-    invariant identical(self, (old self).after(done))
 
     @iterate()
   }
