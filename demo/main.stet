@@ -5,8 +5,7 @@ import ./kuhn
 
 fn print_strategy(strategy: Strategy) {
   Console.print("\nThe {strategy.player.name} player:")
-  for view in strategy.views().sorted() {
-    mix = strategy.mix(view) else panic("the view is the strategy's own")
+  for (view, mix) in strategy.mixes().into_list().sorted_by(entry => entry.0) {
     parts = mix.map((action, probability) => "{action.pad_end(5)} {probability.to_fixed(2)}")
     Console.print("  {view.pad_end(16)} {parts.join("   ")}")
   }

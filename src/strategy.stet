@@ -51,6 +51,12 @@ pub fn Strategy.mix(self, view: Str) -> Map<Text, F64>? {
   mix
 }
 
+// Returns every view's mix, as plain data to print, save or compare. A Strategy isn't declared
+// Equal, since `==` ignores the order of a situation's actions, on which the probabilities depend.
+pub fn Strategy.mixes(self) -> Map<Text, Map<Text, F64>> {
+  Map.of(@views(), view => (view, @mix(view) else panic("the view is the strategy's own")))
+}
+
 // Returns 0 for an action that isn't legal there, and none if the player never has this view.
 pub fn Strategy.probability(self, view: Str, action: Str) -> F64? {
   claim (result is not none) == @game.side(@player).situations.has(view)

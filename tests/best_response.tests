@@ -1,19 +1,12 @@
 import hidden_strategies { Player, Strategy, solve }
-import ./plain { Table, legal_actions, most_winnings, winnings }
+import ./plain { legal_actions, most_winnings, winnings }
 import ./random_games { random_game }
-
-fn table_of(strategy: Strategy) -> Table {
-  Map.of(
-    strategy.views(),
-    view => (view, strategy.mix(view) else panic("it's the strategy's view")),
-  )
-}
 
 test "a report's values are those that trying every plan finds" (seed: u32, iterations: u8) {
   tree = random_game(seed, max_views: 6)
   report = solve(tree.game(), iterations % 8)
-  first = table_of(report.first)
-  second = table_of(report.second)
+  first = report.first.mixes()
+  second = report.second.mixes()
   from_first = most_winnings(tree, :second, first)
   from_second = most_winnings(tree, :first, second)
 
@@ -30,7 +23,7 @@ test "a best response wins what it says" (seed: u32, player: Player, weights: [u
   })
 
   response = strategy.best_response()
-  won = winnings(tree, player.opponent(), table_of(response.strategy), table_of(strategy))
+  won = winnings(tree, player.opponent(), response.strategy.mixes(), strategy.mixes())
   expect won.is_near(response.value, 1e-12)
 }
 
@@ -49,7 +42,7 @@ test "every strategy shares a probability of 1 among just the legal actions" (
     legal = legal_actions(tree, strategy.player)
     expect strategy.views().sorted() == legal.keys().sorted()
 
-    for view, mix in table_of(strategy) {
+    for view, mix in strategy.mixes() {
       expect mix.keys().sorted() == legal[view].keys().sorted()
       expect mix.all((_, share) => share >= 0.0) and mix.values().sum().is_near(1.0, 1e-12)
       for index in 0..4 {
