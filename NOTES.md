@@ -11,3 +11,13 @@
 4. Running in several batches gives exactly the result of one run of the same length.
 5. No opponent can win more from a strategy than its best response does, so the gap never flatters it.
 6. With enough iterations, the gap gets as small as I need.
+
+## Other rules that a user would notice
+- The two players' views are separate, so both may use the same text.
+- Views are listed in the order that a depth-first walk finds them, and a view's actions in the order that it first offered them.
+- An outcome of weight 0 isn't explored, so nothing after it is checked or gets a strategy.
+- Only a game's first problem is reported. A failure of the caller's rules is passed on as it is.
+- `max_positions` counts every position, endings included, once for each path to it. There's no limit by default.
+- One iteration updates the first player and then the second. Iteration t counts t times in the average.
+- An average strategy is even before any iteration, and in a situation that the player's own play has never led to.
+- A best response picks one action for each view, and the first of those that tie. All actions tie at a view that the other strategy never leads to.
