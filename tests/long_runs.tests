@@ -1,0 +1,39 @@
+// Most tests stop after a few iterations. These go on for as long as a patient caller does.
+
+import hidden_strategies { Solver, solve }
+import ../src/trees { pennies }
+import ./plain { most_winnings, train, winnings }
+
+// The gap after each number of iterations, from a separate CFR+ in Python.
+const gaps = [
+  (100, 3.259510e-2),
+  (1000, 1.734445e-3),
+  (10_000, 3.691286e-4),
+  (100_000, 4.296876e-5),
+  (1_000_000, 7.577751e-6),
+]
+
+test "a report stays true, and its gap keeps shrinking, over a million iterations" {
+  tree = pennies(3.0)
+  var solver = Solver.new(tree.game())
+  for (total, expected) in gaps {
+    solver.run(total - solver.iterations)
+    report = solver.report()
+    first = report.first.mixes()
+    second = report.second.mixes()
+    gap = most_winnings(tree, :second, first) + most_winnings(tree, :first, second)
+    expect report.value.is_near(winnings(tree, :first, first, second), 1e-14)
+    expect report.gap.is_near(gap, 1e-14)
+    expect (gap / expected).is_near(1.0, 1e-6)
+  }
+}
+
+test "after a long run, the averages are still those of CFR+ on the game's tree" {
+  tree = pennies(3.0)
+  report = solve(tree.game(), 30_000)
+  expected = train(tree, 30_000)
+  expect report.first.probability("hide", "heads") is some(share)
+    and share.is_near(expected[0]["hide"]["heads"], 1e-9)
+  expect report.second.probability("guess", "heads") is some(share)
+    and share.is_near(expected[1]["guess"]["heads"], 1e-9)
+}
