@@ -29,6 +29,26 @@ pub type Side {
   // This counts no_move too.
   pub readonly move_count: Size,
 }
+  // Every move but no_move belongs to just one situation, so no two of them share a probability.
+  claim are_consecutive(@situations, @move_count)
+  claim every j in 0..@situations.size {
+    every i in 0..j {
+      @situations.value_at(i).end() <= @situations.value_at(j).first
+    }
+  }
+  claim every _, situation in @situations {
+    situation.previous < situation.first < situation.end() <= @move_count
+  }
+
+spec fn are_consecutive(situations: Map<Text, Situation>, move_count: Int) -> Bool {
+  move_count == first_move(situations, situations.size)
+    and every i in 0..situations.size { situations.value_at(i).first == first_move(situations, i) }
+}
+
+// The move that follows those of the first `count` situations.
+pub spec fn first_move(situations: Map<Text, Situation>, count: Int) -> Int {
+  if 0 < count <= situations.size { situations.value_at(count - 1).end() } else { 1 }
+}
 
 // Why a decision can't be part of a game.
 pub type Conflict =
@@ -44,6 +64,8 @@ pub fn Side.new() -> Side { Side { situations: Map(), move_count: 1 } }
 // Records that the player can face these actions with this view, and returns each one's move.
 pub fn Side.meet(edit self, view: Str, actions: [Text], previous: Move) -> List<Move>
     fails Conflict {
+  require previous < @move_count
+
   // A view that's known is accepted exactly when its actions and the player's last move agree.
   claim if (old @situations).get(view) is some(known) {
     succeeds == (is_menu(actions) and known.offers_just(actions) and known.previous == previous)
@@ -66,6 +88,15 @@ pub fn Side.meet(edit self, view: Str, actions: [Text], previous: Move) -> List<
     }
   }
 
+  // A new view goes last, with its actions in the order given. Nothing else changes the side.
+  claim if succeeds and not (old @situations).has(view) {
+    @situations.keys() == (old @situations).keys() + [view]
+      and @situations.get(view) is some(stored)
+      and stored.actions.keys() == actions
+  } else {
+    identical(self, old self)
+  }
+
   offered = distinct(actions)
   if @situations.get(view) is some(known) {
     if known.actions != offered { fail :different_actions(known.actions.keys()) }
@@ -81,6 +112,7 @@ pub fn Side.meet(edit self, view: Str, actions: [Text], previous: Move) -> List<
 
 fn distinct(actions: [Text]) -> Set<Text> fails Conflict {
   claim succeeds == is_menu(actions)
+  claim if succeeds { result.keys() == actions }
   claim if succeeds {
     every name: Text { result.has(name) == actions.has(name) }
   }
@@ -89,6 +121,7 @@ fn distinct(actions: [Text]) -> Set<Text> fails Conflict {
 
   var seen = Set<Text>()
   for at, action in actions {
+    invariant seen.keys() == actions[..at]
     invariant every name: Text { seen.has(name) == actions[..at].has(name) }
 
     if not seen.add(action) { fail :repeated_action(action) }
