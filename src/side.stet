@@ -133,6 +133,9 @@ fn distinct(actions: [Text]) -> Set<Text> fails Conflict {
 // Takes each move's probability in its own situation. Returns the probability that the player makes
 // that move and all of theirs before it, if chance and the opponent allow.
 pub fn Side.reach(self, probabilities: [F64]) -> List<F64> {
+  claim result.size == @move_count
+  claim if weights.are_probabilities(probabilities) { weights.are_probabilities(result) }
+
   var reach = List.filled(@move_count, 1.0)
   for _, situation in @situations {
     before = reach[situation.previous]
@@ -144,9 +147,21 @@ pub fn Side.reach(self, probabilities: [F64]) -> List<F64> {
 
 // Takes a weight for each move, and returns its share of the weight in its situation.
 pub fn Side.probabilities(self, move_weights: [F64]) -> List<F64> {
+  proved require move_weights.size == @move_count, weights.none_below_zero(move_weights)
+  claim result.size == @move_count and weights.are_probabilities(result)
+  claim weights.are_weights(move_weights[1..])
+
   var shares = copy move_weights
   shares[no_move] = 1.0
-  for _, situation in @situations {
+  for index in 0..@situations.size {
+    spec done = first_move(@situations, index)
+
+    invariant shares.size == @move_count and 1 <= done <= @move_count
+    invariant every move in 0..done { 0.0 <= shares[move] <= 1.0 }
+    invariant every move in 1..done { move_weights[move].is_finite() }
+    invariant every move in done..@move_count { identical(shares[move], move_weights[move]) }
+
+    situation = @situations.value_at(index)
     weights.normalize(edit shares[situation.first..situation.end()])
   }
 

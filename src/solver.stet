@@ -5,6 +5,7 @@ import ./game { Game }
 import ./rules { Player }
 import ./side { Side }
 import ./strategy { BestResponse, Strategy, from_move_weights }
+import ./weights { are_probabilities, are_weights, none_below_zero }
 
 // What a player has learned, with one number for each move in each list.
 data Learner {
@@ -16,7 +17,19 @@ data Learner {
   usage: List<F64>,
 }
 
+// No number is negative, infinite or NaN. Usage can't pass 1e35, since rounding then drops all that
+// one iteration adds.
+spec fn Learner.is_sound(self, side: Side) -> Bool {
+  @regrets.size == side.move_count
+    and are_weights(@regrets)
+    and @probabilities.size == side.move_count
+    and are_probabilities(@probabilities)
+    and @usage.size == side.move_count
+    and every amount in @usage { 0.0 <= amount <= 1e35 }
+}
+
 pub type Solver { game: Game, learners: [Learner; 2], pub readonly iterations: Size }
+  claim every player: Player { @learners[Int(player)].is_sound(@game.side(player)) }
 
 pub fn Solver.new(game: Game) -> Solver {
   learners = [Learner.new(game.side(:first)), Learner.new(game.side(:second))]
@@ -89,23 +102,35 @@ pub fn Solver.report(self) -> Report {
 fn Solver.update(edit self, player: Player) {
   opponent = player.opponent()
   reach = @game.side(opponent).reach(@learners[Int(opponent)].probabilities)
-  @learners[Int(opponent)].count_usage(reach, F64(@iterations))
+  @learners[Int(opponent)].count_usage(reach, @iterations)
   @learners[Int(player)].learn(@game.side(player), @game.final_gains(player, reach))
 }
 
 fn Learner.new(side: Side) -> Learner {
+  claim result.is_sound(side)
+
   zeros = List.filled(side.move_count, 0.0)
   Learner { regrets: zeros, probabilities: side.probabilities(zeros), usage: zeros }
 }
 
-fn Learner.count_usage(edit self, reach: [F64], weight: F64) {
+fn Learner.count_usage(edit self, reach: [F64], iteration: Size) {
+  proved require are_probabilities(reach), every amount in @usage { 0.0 <= amount <= 1e35 }
+  claim every amount in @usage { 0.0 <= amount <= 1e35 }
+  claim @usage.size == old @usage.size
+
+  weight = F64(iteration)
   for move, probability in reach { @usage[move] += weight * probability }
 }
 
 fn Learner.learn(edit self, side: Side, take final_gains: List<F64>) {
+  proved require @is_sound(side)
+  claim @is_sound(side)
+
   // Going backward, a move's value has all that follows it by the time that it's compared.
   var values = take final_gains
   for index in reverse 0..side.situations.size {
+    invariant none_below_zero(@regrets) and @regrets[0].is_finite()
+
     situation = side.situations.value_at(index)
     var expected = 0.0
     for move in situation.first..situation.end() { expected += @probabilities[move] * values[move] }
