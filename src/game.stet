@@ -109,7 +109,11 @@ internal fn Game.side(self, player: Player) -> read Side { @sides.value[Int(play
 
 // Returns the view of each situation in which the player decides, in the order that they were
 // found.
-pub fn Game.views(self, player: Player) -> List<Text> { @side(player).situations.keys() }
+pub fn Game.views(self, player: Player) -> List<Text> {
+  claim result == @side(player).situations.keys()
+
+  @side(player).situations.keys()
+}
 
 // Returns what each of the player's moves gains in the plays where it's their last, weighted by how
 // likely chance and the opponent are to go along.

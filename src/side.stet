@@ -168,6 +168,43 @@ pub fn Side.probabilities(self, move_weights: [F64]) -> List<F64> {
   shares
 }
 
+// The same for a strategy that a caller will read. It's slower, and is proved to add up to 1.
+pub fn Side.scaled_probabilities(self, move_weights: [F64]) -> List<F64> {
+  proved require move_weights.size == @move_count, weights.are_weights(move_weights)
+  claim @is_strategy(result)
+
+  var shares = copy move_weights
+  shares[no_move] = 1.0
+  for index in 0..@situations.size {
+    invariant shares.size == @move_count
+    invariant weights.are_weights(shares)
+    invariant every i in 0..index {
+      weights.is_distribution(@situations.value_at(i).part_of(shares))
+    }
+
+    situation = @situations.value_at(index)
+    spec before = shares
+    weights.scale_and_normalize(edit shares[situation.first..situation.end()])
+    prove every i in 0..index {
+      identical(@situations.value_at(i).part_of(shares), @situations.value_at(i).part_of(before))
+    }
+  }
+
+  shares
+}
+
+// There's a probability for each move, and those of each situation add up to 1.
+pub spec fn Side.is_strategy(self, probabilities: [F64]) -> Bool {
+  probabilities.size == @move_count and every i in 0..@situations.size {
+    weights.is_distribution(@situations.value_at(i).part_of(probabilities))
+  }
+}
+
+// Takes a number for each of the player's moves, and returns those of this situation.
+pub spec fn Situation.part_of(self, numbers: [F64]) -> [F64] {
+  if @end() <= numbers.size { numbers[@first..@end()] } else { [] }
+}
+
 // There's at least one action, and no two have the same name.
 pub spec fn is_menu(actions: [Text]) -> Bool {
   actions.size > 0 and every i in 0..actions.size {

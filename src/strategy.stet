@@ -3,12 +3,13 @@
 import math
 import ./game { Game }
 import ./rules { Player }
-import ./side { no_move }
+import ./side { first_move, no_move }
 import ./weights
 
 // It holds one probability for each of the player's moves. So it has nowhere to keep one for an
 // illegal action, or a second one for a look-alike situation.
 pub type Strategy { game: Game, pub readonly player: Player, probabilities: List<F64> }
+  claim @game.side(@player).is_strategy(@probabilities)
 
 // The weights that were given for this view don't make probabilities.
 pub data BadWeights { view: Text }
@@ -24,16 +25,37 @@ BadWeights is Shown {
 pub fn Strategy.new(game: Game, player: Player, weight: fn(Str, Str) -> F64) -> Strategy
     fails BadWeights {
   var probabilities: List<F64> = [1.0]  // This one is for no_move.
-  for view, situation in game.side(player).situations {
-    given = situation.actions.map(action => weight(view, action))
-    probabilities.append(weights.shares(given) else fail BadWeights { view })
+  situations = game.side(player).situations
+  for index in 0..situations.size {
+    invariant probabilities.size == first_move(situations, index)
+    invariant every i in 0..index {
+      weights.is_distribution(situations.value_at(i).part_of(probabilities))
+    }
+
+    view = situations.key_at(index)
+    given = situations.value_at(index).actions.map(action => weight(view, action))
+    spec before = probabilities
+    shares = weights.shares(given) else fail BadWeights { view }
+    spec added = shares
+    probabilities.append(shares)
+    prove identical(situations.value_at(index).part_of(probabilities), added)
+    prove every i in 0..index {
+      identical(
+        situations.value_at(i).part_of(probabilities),
+        situations.value_at(i).part_of(before),
+      )
+    }
   }
 
   Strategy { game, player, probabilities }
 }
 
 // Returns the view of each situation in which the player decides.
-pub fn Strategy.views(self) -> List<Text> { @game.views(@player) }
+pub fn Strategy.views(self) -> List<Text> {
+  claim result == @game.side(@player).situations.keys()
+
+  @game.views(@player)
+}
 
 // Returns each legal action with its probability, or none if the player never has this view.
 pub fn Strategy.mix(self, view: Str) -> Map<Text, F64>? {
@@ -42,9 +64,22 @@ pub fn Strategy.mix(self, view: Str) -> Map<Text, F64>? {
     every action: Text { mix.has(action) == @is_legal(view, action) }
   }
 
+  // The actions are in their recorded order, and their probabilities add up to 1.
+  claim if result is some(mix) and @game.side(@player).situations.get(view) is some(situation) {
+    mix.keys() == situation.actions.keys()
+      and identical(mix.values(), situation.part_of(@probabilities))
+      and weights.is_distribution(mix.values())
+  }
+
   situation = try @game.side(@player).situations.get(view)
   var mix = Map<Text, F64>()
   for index in 0..situation.actions.size {
+    invariant mix.size == index
+    invariant every i in 0..index {
+      mix.key_at(i) == situation.actions.key_at(i)
+        and identical(mix.value_at(i), @probabilities[situation.first + i])
+    }
+
     mix[situation.actions.key_at(index)] = @probabilities[situation.first + index]
   }
 
@@ -54,6 +89,9 @@ pub fn Strategy.mix(self, view: Str) -> Map<Text, F64>? {
 // Returns every view's mix, as plain data to print, save or compare. A Strategy isn't declared
 // Equal, since `==` ignores the order of a situation's actions, on which the probabilities depend.
 pub fn Strategy.mixes(self) -> Map<Text, Map<Text, F64>> {
+  claim result.keys() == @views()
+  claim every view, mix in result { @mix(view) is some(found) and identical(found, mix) }
+
   Map.of(@views(), view => (view, @mix(view) else panic("the view is the strategy's own")))
 }
 
@@ -61,6 +99,8 @@ pub fn Strategy.mixes(self) -> Map<Text, Map<Text, F64>> {
 pub fn Strategy.probability(self, view: Str, action: Str) -> F64? {
   claim (result is not none) == @game.side(@player).situations.has(view)
   claim if result is some(share) and not @is_legal(view, action) { share == 0.0 }
+  claim if result is some(share) { 0.0 <= share <= 1.0 }
+  claim if @mix(view) is some(mix) { result == (mix.get(action) else 0.0) }
 
   situation = try @game.side(@player).situations.get(view)
   move = situation.move_of(action) else return 0.0
@@ -77,6 +117,8 @@ pub data BestResponse { strategy: Strategy, value: F64 }
 // The opponent knows this strategy, but sees no more of a play than the rules show. It picks one
 // action in each situation, which is the first of those that tie.
 pub fn Strategy.best_response(self) -> BestResponse {
+  claim result.strategy.player != @player and identical(result.strategy.game, @game)
+
   opponent = @player.opponent()
   side = @game.side(opponent)
   var values = @game.final_gains(opponent, @reach())
@@ -85,9 +127,24 @@ pub fn Strategy.best_response(self) -> BestResponse {
 
   // Going backward, a move's value has all that follows it by the time that it's compared.
   for index in reverse 0..side.situations.size {
+    invariant probabilities.size == side.move_count
+    invariant every move in 1..first_move(side.situations, index) { probabilities[move] == 0.0 }
+    invariant every i in index..side.situations.size {
+      weights.is_distribution(side.situations.value_at(i).part_of(probabilities))
+    }
+
     situation = side.situations.value_at(index)
+    spec before = probabilities
     best = situation.first + position_of_best(values[situation.first..situation.end()])
     probabilities[best] = 1.0
+    proof weights.one_choice_adds_up(situation.part_of(probabilities), best - situation.first)
+    prove every i in index + 1..side.situations.size {
+      identical(
+        side.situations.value_at(i).part_of(probabilities),
+        side.situations.value_at(i).part_of(before),
+      )
+    }
+
     values[situation.previous] += values[best]
   }
 
@@ -96,6 +153,7 @@ pub fn Strategy.best_response(self) -> BestResponse {
 }
 
 fn position_of_best(values: [F64]) -> Size {
+  claim result < values.size
   claim if every value in values { not value.is_nan() } {
     result < values.size and every value in values { value <= values[result] }
   }
@@ -118,5 +176,5 @@ internal fn from_move_weights(game: Game, player: Player, move_weights: [F64]) -
   proved require move_weights.size == game.side(player).move_count,
     weights.are_weights(move_weights)
 
-  Strategy { game, player, probabilities: game.side(player).probabilities(move_weights) }
+  Strategy { game, player, probabilities: game.side(player).scaled_probabilities(move_weights) }
 }

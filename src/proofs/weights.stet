@@ -97,3 +97,28 @@ proof fn scaled_total(weights: [F64]) {
     prove identical(weights.sum(), weights[..last].sum() + weights[last])
   }
 }
+
+pub proof fn one_choice_adds_up(numbers: [F64], chosen: Int) {
+  require 0 <= chosen < numbers.size <= 1 << 48
+  require every at, x in numbers {
+    x == if at == chosen { 1.0 } else { 0.0 }
+  }
+
+  claim is_distribution(numbers)
+
+  partial_sum_of_one_choice(numbers, chosen, numbers.size)
+}
+
+proof fn partial_sum_of_one_choice(numbers: [F64], chosen: Int, count: Int) {
+  require 0 <= chosen, 0 <= count <= numbers.size
+  require every at, x in numbers {
+    x == if at == chosen { 1.0 } else { 0.0 }
+  }
+
+  claim numbers[..count].sum() == if chosen < count { 1.0 } else { 0.0 }
+
+  if count > 0 {
+    partial_sum_of_one_choice(numbers, chosen, count - 1)
+    prove identical(numbers[..count].sum(), numbers[..count - 1].sum() + numbers[count - 1])
+  }
+}
