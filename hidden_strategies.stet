@@ -34,6 +34,8 @@ pub type BadWeights = strategy.BadWeights
 
 // Solves a game in one run. To watch the gap and go on for longer, use a Solver.
 pub fn solve(game: Game, iterations: Size) -> Report {
+  claim identical(result, Solver.new(game).after(iterations).report())
+
   var solver = Solver.new(game)
   solver.run(iterations)
   solver.report()

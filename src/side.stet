@@ -172,18 +172,25 @@ pub fn Side.probabilities(self, move_weights: [F64]) -> List<F64> {
 pub fn Side.scaled_probabilities(self, move_weights: [F64]) -> List<F64> {
   proved require move_weights.size == @move_count, weights.are_weights(move_weights)
   claim @is_strategy(result)
+  claim every i in 0..@situations.size { @situations.value_at(i).follows(result, move_weights) }
 
   var shares = copy move_weights
   shares[no_move] = 1.0
   for index in 0..@situations.size {
     invariant shares.size == @move_count
     invariant weights.are_weights(shares)
+    invariant every move in first_move(@situations, index)..@move_count {
+      identical(shares[move], move_weights[move])
+    }
+
+    invariant every i in 0..index { @situations.value_at(i).follows(shares, move_weights) }
     invariant every i in 0..index {
       weights.is_distribution(@situations.value_at(i).part_of(shares))
     }
 
     situation = @situations.value_at(index)
     spec before = shares
+    prove identical(situation.part_of(shares), situation.part_of(move_weights))
     weights.scale_and_normalize(edit shares[situation.first..situation.end()])
     prove every i in 0..index {
       identical(@situations.value_at(i).part_of(shares), @situations.value_at(i).part_of(before))
@@ -198,6 +205,11 @@ pub spec fn Side.is_strategy(self, probabilities: [F64]) -> Bool {
   probabilities.size == @move_count and every i in 0..@situations.size {
     weights.is_distribution(@situations.value_at(i).part_of(probabilities))
   }
+}
+
+// Each of this situation's probabilities is its move's share of the situation's weights.
+pub spec fn Situation.follows(self, probabilities: [F64], move_weights: [F64]) -> Bool {
+  weights.are_shares(@part_of(probabilities), weights.scaled(@part_of(move_weights)))
 }
 
 // Takes a number for each of the player's moves, and returns those of this situation.

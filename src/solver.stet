@@ -70,6 +70,9 @@ fn Solver.iterated(self) -> Solver {
 // Returns the player's average strategy so far. That's the one that approaches balance, while the
 // current one may go on swinging around it.
 pub fn Solver.average(self, player: Player) -> Strategy {
+  claim result.player == player and result.is_for(@game)
+  claim result.is_in_proportion_to(@learners[Int(player)].usage)
+
   from_move_weights(@game, player, @learners[Int(player)].usage)
 }
 
@@ -86,8 +89,21 @@ pub data Report {
   gap: F64,
 }
 
+// Every number and response is worked out from the report's own two strategies.
+pub spec fn Report.measures_its_strategies(self) -> Bool {
+  @first.player is :first
+    and @second.player is :second
+    and identical(@value, @first.value_against(@second))
+    and identical(@against_first, @first.best_response())
+    and identical(@against_second, @second.best_response())
+    and identical(@gap, @against_first.value + @against_second.value)
+}
+
 // This takes about as long as a few iterations, and doesn't affect later ones.
 pub fn Solver.report(self) -> Report {
+  claim identical(result.first, @average(:first)) and identical(result.second, @average(:second))
+  claim result.measures_its_strategies()
+
   first = @average(:first)
   second = @average(:second)
   value = first.value_against(second)

@@ -117,7 +117,7 @@ pub data BestResponse { strategy: Strategy, value: F64 }
 // The opponent knows this strategy, but sees no more of a play than the rules show. It picks one
 // action in each situation, which is the first of those that tie.
 pub fn Strategy.best_response(self) -> BestResponse {
-  claim result.strategy.player != @player and identical(result.strategy.game, @game)
+  claim result.strategy.player != @player and result.strategy.is_for(@game)
 
   opponent = @player.opponent()
   side = @game.side(opponent)
@@ -175,6 +175,16 @@ fn Strategy.reach(self) -> List<F64> { @game.side(@player).reach(@probabilities)
 internal fn from_move_weights(game: Game, player: Player, move_weights: [F64]) -> Strategy {
   proved require move_weights.size == game.side(player).move_count,
     weights.are_weights(move_weights)
+  claim result.player == player and result.is_for(game) and result.is_in_proportion_to(move_weights)
 
   Strategy { game, player, probabilities: game.side(player).scaled_probabilities(move_weights) }
+}
+
+pub spec fn Strategy.is_for(self, game: Game) -> Bool { identical(@game, game) }
+
+pub spec fn Strategy.is_in_proportion_to(self, move_weights: [F64]) -> Bool {
+  side = @game.side(@player)
+  every i in 0..side.situations.size {
+    side.situations.value_at(i).follows(@probabilities, move_weights)
+  }
 }
