@@ -2,9 +2,12 @@
 // own tree of moves, and a sparse table of what each pair of last moves pays. Walking that gives
 // the same values as walking the game's tree, in less time and with no recursion.
 
+part proofs/game
+
 import ./refusal { BadDecision, Problem, Refusal, Step, max_payoff }
 import ./rules { Decision, Outcome, Player, Turn }
 import ./side { Move, Side, no_move }
+import ./walk { Place, Trail, Visit, Walk, branches, is_depth_first, records, records_all, waiting }
 import ./weights
 
 // A game that has passed every check. Its copies share their memory.
@@ -33,6 +36,26 @@ pub fn Game.new<State: Owned, E>(
   rules: fn(State) -> Turn<State> fails E,
   max_positions: Size? = none,
 ) -> Game fails Refusal | E {
+  // The whole walk was made, and the game has each decision in it.
+  claim if succeeds {
+    any walk: Walk<State> {
+      walk.follows(start, rules)
+        and waiting(start, walk.visits).is_empty()
+        and records_all(result.sides.value, walk.visits)
+    }
+  }
+
+  // A refusal's path leads to the place that the walk had got to.
+  claim if fails Refusal { path, .. } {
+    any walk: Walk<State> {
+      walk.follows(start, rules)
+        and waiting(start, walk.visits).last() is some(next)
+        and path == next.trail.path
+    }
+  }
+
+  spec origin = start
+  spec var walk = Walk<State> { visits: [] }
   route = Route { moves: [no_move; 2], probability: 1.0, length: 0 }
   var explorer = Explorer<State> {
     sides: [Side.new(), Side.new()],
@@ -42,29 +65,59 @@ pub fn Game.new<State: Owned, E>(
 
   var path = List<Step>(), explored = 0
   while explorer.unexplored.pop() is some(position) {
+    invariant walk.follows(origin, rules)
+    invariant stand_for(explorer.unexplored, waiting(origin, walk.visits), explorer.sides)
+    invariant branch_off(waiting(origin, walk.visits), path)
+    invariant records_all(explorer.sides, walk.visits)
+
+    spec places = waiting(origin, walk.visits)
+    spec place = places[places.size - 1]
+    spec path_before = path
     if position.last_step is some(step) {
       path.truncate(position.route.length - 1)
       path.push(step)
     }
 
+    prove path == place.trail.path
     explored += 1
     if max_positions is some(limit) and explored > limit {
       fail Refusal { problem: :too_many_positions, path }
     }
 
     turn = rules(position.state)
-    explorer.add(turn, position.route) catch problem { fail Refusal { problem, path } }
+    spec visit = Visit { state: place.state, trail: place.trail, turn }
+    spec before = explorer
+    explorer.add(turn, position.route, proof_only(place.trail)) catch problem {
+      fail Refusal { problem, path }
+    }
+
+    proof one_more_visit(origin, walk.visits, visit)
+    proof still_branch_off(places, path_before, visit.turn)
+    proof still_stand_for(
+      before,
+      explorer,
+      places[..places.size - 1],
+      branches(visit.turn, visit.trail, 0),
+    )
+    proof still_records_all(before.sides, explorer.sides, walk.visits, visit)
+    spec walk = Walk { visits: walk.visits + [visit] }
   }
 
   endings = explorer.payoffs.map((moves, payoff) => Ending { moves, payoff })
   Game { sides: Frozen.of(take explorer.sides), endings: Frozen.of(endings) }
 }
 
-fn Explorer.add(edit self, take turn: Turn<State>, route: Route) fails Problem {
+fn Explorer.add(edit self, take turn: Turn<State>, route: Route, trail: ProofOnly<Trail>)
+    fails Problem {
+  proved require route.follows(trail, @sides)
+  claim if succeeds {
+    @extends(old self, branches(turn, trail, 0)) and records(@sides, turn, trail)
+  }
+
   match take turn {
     :payoff(payoff) => @add_payoff(payoff, route)
-    :chance(outcomes) => @add_chance(outcomes, route)
-    :decision(decision) => @add_decision(decision, route)
+    :chance(outcomes) => @add_chance(outcomes, route, trail)
+    :decision(decision) => @add_decision(decision, route, trail)
   }
 }
 
@@ -73,9 +126,23 @@ fn Explorer.add_payoff(edit self, payoff: F64, route: Route) fails Problem {
   @payoffs.get_or_insert(route.moves, 0.0) += route.probability * payoff
 }
 
-fn Explorer.add_chance(edit self, take outcomes: List<Outcome<State>>, route: Route) fails Problem {
+fn Explorer.add_chance(
+  edit self,
+  take outcomes: List<Outcome<State>>,
+  route: Route,
+  trail: ProofOnly<Trail>,
+) fails Problem {
+  spec turn = Turn.chance(old outcomes)
+  proved require route.follows(trail, @sides)
+  claim if succeeds { @extends(old self, branches(turn, trail, 0)) }
+  claim identical(@sides, old @sides) and identical(@payoffs, old @payoffs)
+
+  spec all = outcomes
   shares = weights.shares(outcomes.map(outcome => outcome.weight)) else fail :bad_weights
   while outcomes.pop() is some(outcome) {
+    invariant outcomes.size <= all.size and identical(outcomes, all[..outcomes.size])
+    invariant @extends(old self, branches(Turn.chance(all), trail, outcomes.size))
+
     if outcome.weight == 0.0 { continue }
 
     index = outcomes.size
@@ -84,7 +151,21 @@ fn Explorer.add_chance(edit self, take outcomes: List<Outcome<State>>, route: Ro
   }
 }
 
-fn Explorer.add_decision(edit self, take decision: Decision<State>, route: Route) fails Problem {
+fn Explorer.add_decision(
+  edit self,
+  take decision: Decision<State>,
+  route: Route,
+  trail: ProofOnly<Trail>,
+) fails Problem {
+  spec turn = Turn.decision(old decision)
+  proved require route.follows(trail, @sides)
+  claim if succeeds {
+    @extends(old self, branches(turn, trail, 0)) and records(@sides, turn, trail)
+  }
+
+  claim identical(@payoffs, old @payoffs)
+
+  spec given = decision
   Decision { player, view, actions } = take decision
   names = actions.map(action => action.name)
   moves = @sides[Int(player)].meet(view, names, route.moves[Int(player)]) catch conflict {
@@ -93,6 +174,9 @@ fn Explorer.add_decision(edit self, take decision: Decision<State>, route: Route
 
   var rest = take actions
   while rest.pop() is some(action) {
+    invariant rest.size <= given.actions.size and identical(rest, given.actions[..rest.size])
+    invariant @extends(old self, branches(Turn.decision(given), trail, rest.size))
+
     var next_route = route
     next_route.moves[Int(player)] = moves[rest.size]
     @push(take action.next, next_route, :action(take action.name))

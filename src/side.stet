@@ -227,3 +227,30 @@ pub spec fn is_menu(actions: [Text]) -> Bool {
 pub spec fn Situation.offers_just(self, actions: [Text]) -> Bool {
   every name: Text { @actions.has(name) == actions.has(name) }
 }
+
+// A move by its names, which mean the same however moves are numbered.
+pub spec data Choice { view: Text, action: Text }
+
+// This is the choice's move, or no_move if there's no choice.
+pub spec fn Side.numbers(self, choice: Choice?, move: Int) -> Bool {
+  made = choice else return move == no_move
+  @situations.get(made.view) is some(situation)
+    and situation.actions.position(made.action) is some(at)
+    and move == situation.first + at
+}
+
+// The view has just these actions, and follows this choice.
+pub spec fn Side.records(self, view: Str, actions: [Text], after: Choice?) -> Bool {
+  is_menu(actions)
+    and @situations.get(view) is some(situation)
+    and situation.offers_just(actions)
+    and @numbers(after, situation.previous)
+}
+
+pub spec fn Side.keeps(self, earlier: Side) -> Bool {
+  every view: Text {
+    if earlier.situations.has(view) {
+      identical(@situations.get(view), earlier.situations.get(view))
+    }
+  }
+}

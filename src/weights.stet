@@ -98,10 +98,15 @@ pub spec fn is_distribution(numbers: [F64]) -> Bool {
 }
 
 pub spec fn are_shares(found: [F64], weights: [F64]) -> Bool {
+  found.size == weights.size
+    and every at, share in found { identical(share, share_at(weights, at)) }
+}
+
+pub spec fn share_at(weights: [F64], at: Int) -> F64 {
+  require 0 <= at < weights.size
+
   total = weights.sum()
-  found.size == weights.size and every at, share in found {
-    identical(share, if total > 0.0 { weights[at] / total } else { 1.0 / F64(weights.size) })
-  }
+  if total > 0.0 { weights[at] / total } else { 1.0 / F64(weights.size) }
 }
 
 pub spec fn scaled(weights: [F64]) -> [F64] {
