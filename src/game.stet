@@ -109,8 +109,7 @@ pub fn Game.new<State: Owned, E>(
 
 fn Explorer.add(edit self, take turn: Turn<State>, route: Route, trail: ProofOnly<Trail>)
     fails Problem {
-  proved require route.follows(trail, @sides)
-  claim if succeeds {
+  claim if succeeds and route.follows(trail, old @sides) {
     @extends(old self, branches(turn, trail, 0)) and records(@sides, turn, trail)
   }
 
@@ -133,15 +132,19 @@ fn Explorer.add_chance(
   trail: ProofOnly<Trail>,
 ) fails Problem {
   spec turn = Turn.chance(old outcomes)
-  proved require route.follows(trail, @sides)
-  claim if succeeds { @extends(old self, branches(turn, trail, 0)) }
+  claim if succeeds and route.follows(trail, old @sides) {
+    @extends(old self, branches(turn, trail, 0))
+  }
+
   claim identical(@sides, old @sides) and identical(@payoffs, old @payoffs)
 
   spec all = outcomes
   shares = weights.shares(outcomes.map(outcome => outcome.weight)) else fail :bad_weights
   while outcomes.pop() is some(outcome) {
     invariant outcomes.size <= all.size and identical(outcomes, all[..outcomes.size])
-    invariant @extends(old self, branches(Turn.chance(all), trail, outcomes.size))
+    invariant if route.follows(trail, old @sides) {
+      @extends(old self, branches(Turn.chance(all), trail, outcomes.size))
+    }
 
     if outcome.weight == 0.0 { continue }
 
@@ -158,8 +161,7 @@ fn Explorer.add_decision(
   trail: ProofOnly<Trail>,
 ) fails Problem {
   spec turn = Turn.decision(old decision)
-  proved require route.follows(trail, @sides)
-  claim if succeeds {
+  claim if succeeds and route.follows(trail, old @sides) {
     @extends(old self, branches(turn, trail, 0)) and records(@sides, turn, trail)
   }
 
@@ -175,7 +177,9 @@ fn Explorer.add_decision(
   var rest = take actions
   while rest.pop() is some(action) {
     invariant rest.size <= given.actions.size and identical(rest, given.actions[..rest.size])
-    invariant @extends(old self, branches(Turn.decision(given), trail, rest.size))
+    invariant if route.follows(trail, old @sides) {
+      @extends(old self, branches(Turn.decision(given), trail, rest.size))
+    }
 
     var next_route = route
     next_route.moves[Int(player)] = moves[rest.size]

@@ -147,9 +147,11 @@ pub fn Side.reach(self, probabilities: [F64]) -> List<F64> {
 
 // Takes a weight for each move, and returns its share of the weight in its situation.
 pub fn Side.probabilities(self, move_weights: [F64]) -> List<F64> {
-  proved require move_weights.size == @move_count, weights.none_below_zero(move_weights)
-  claim result.size == @move_count and weights.are_probabilities(result)
-  claim weights.are_weights(move_weights[1..])
+  require move_weights.size == @move_count
+  claim result.size == @move_count
+  claim if weights.none_below_zero(move_weights) {
+    weights.are_probabilities(result) and weights.are_weights(move_weights[1..])
+  }
 
   var shares = copy move_weights
   shares[no_move] = 1.0
@@ -157,8 +159,11 @@ pub fn Side.probabilities(self, move_weights: [F64]) -> List<F64> {
     spec done = first_move(@situations, index)
 
     invariant shares.size == @move_count and 1 <= done <= @move_count
-    invariant every move in 0..done { 0.0 <= shares[move] <= 1.0 }
-    invariant every move in 1..done { move_weights[move].is_finite() }
+    invariant if weights.none_below_zero(move_weights) {
+      (every move in 0..done { 0.0 <= shares[move] <= 1.0 })
+        and every move in 1..done { move_weights[move].is_finite() }
+    }
+
     invariant every move in done..@move_count { identical(shares[move], move_weights[move]) }
 
     situation = @situations.value_at(index)
@@ -170,7 +175,7 @@ pub fn Side.probabilities(self, move_weights: [F64]) -> List<F64> {
 
 // The same for a strategy that a caller will read. It's slower, and is proved to add up to 1.
 pub fn Side.scaled_probabilities(self, move_weights: [F64]) -> List<F64> {
-  proved require move_weights.size == @move_count, weights.are_weights(move_weights)
+  require move_weights.size == @move_count
   claim @is_strategy(result)
   claim every i in 0..@situations.size { @situations.value_at(i).follows(result, move_weights) }
 
@@ -178,7 +183,6 @@ pub fn Side.scaled_probabilities(self, move_weights: [F64]) -> List<F64> {
   shares[no_move] = 1.0
   for index in 0..@situations.size {
     invariant shares.size == @move_count
-    invariant weights.are_weights(shares)
     invariant every move in first_move(@situations, index)..@move_count {
       identical(shares[move], move_weights[move])
     }
@@ -191,6 +195,8 @@ pub fn Side.scaled_probabilities(self, move_weights: [F64]) -> List<F64> {
     situation = @situations.value_at(index)
     spec before = shares
     prove identical(situation.part_of(shares), situation.part_of(move_weights))
+
+    // allow(slow-guard): it's one more pass over the weights, and no iteration comes here.
     weights.scale_and_normalize(edit shares[situation.first..situation.end()])
     prove every i in 0..index {
       identical(@situations.value_at(i).part_of(shares), @situations.value_at(i).part_of(before))

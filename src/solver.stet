@@ -3,7 +3,7 @@
 
 import ./game { Game }
 import ./rules { Player }
-import ./side { Side }
+import ./side { Side, no_move }
 import ./strategy { BestResponse, Strategy, from_move_weights }
 import ./weights { are_probabilities, are_weights, none_below_zero }
 
@@ -17,15 +17,19 @@ data Learner {
   usage: List<F64>,
 }
 
-// No number is negative, infinite or NaN. Usage can't pass 1e35, since rounding then drops all that
-// one iteration adds.
+// No number is negative, infinite or NaN.
 spec fn Learner.is_sound(self, side: Side) -> Bool {
   @regrets.size == side.move_count
     and are_weights(@regrets)
     and @probabilities.size == side.move_count
     and are_probabilities(@probabilities)
     and @usage.size == side.move_count
-    and every amount in @usage { 0.0 <= amount <= 1e35 }
+    and is_usage(@usage)
+}
+
+// Usage can't pass 1e35, since rounding then drops all that one iteration adds.
+spec fn is_usage(amounts: [F64]) -> Bool {
+  every amount in amounts { 0.0 <= amount <= 1e35 }
 }
 
 pub type Solver { game: Game, learners: [Learner; 2], pub readonly iterations: Size }
@@ -130,8 +134,7 @@ fn Learner.new(side: Side) -> Learner {
 }
 
 fn Learner.count_usage(edit self, reach: [F64], iteration: Size) {
-  proved require are_probabilities(reach), every amount in @usage { 0.0 <= amount <= 1e35 }
-  claim every amount in @usage { 0.0 <= amount <= 1e35 }
+  claim if are_probabilities(reach) and is_usage(old @usage) { is_usage(@usage) }
   claim @usage.size == old @usage.size
 
   weight = F64(iteration)
@@ -139,13 +142,14 @@ fn Learner.count_usage(edit self, reach: [F64], iteration: Size) {
 }
 
 fn Learner.learn(edit self, side: Side, take final_gains: List<F64>) {
-  proved require @is_sound(side)
-  claim @is_sound(side)
+  claim if (old self).is_sound(side) { @is_sound(side) }
 
   // Going backward, a move's value has all that follows it by the time that it's compared.
   var values = take final_gains
   for index in reverse 0..side.situations.size {
-    invariant none_below_zero(@regrets) and @regrets[0].is_finite()
+    invariant if (old self).is_sound(side) {
+      none_below_zero(@regrets) and @regrets[no_move].is_finite()
+    }
 
     situation = side.situations.value_at(index)
     var expected = 0.0

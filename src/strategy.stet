@@ -173,8 +173,6 @@ fn Strategy.reach(self) -> List<F64> { @game.side(@player).reach(@probabilities)
 
 // Plays each move in proportion to its weight.
 internal fn from_move_weights(game: Game, player: Player, move_weights: [F64]) -> Strategy {
-  proved require move_weights.size == game.side(player).move_count,
-    weights.are_weights(move_weights)
   claim result.player == player and result.is_for(game) and result.is_in_proportion_to(move_weights)
 
   Strategy { game, player, probabilities: game.side(player).scaled_probabilities(move_weights) }

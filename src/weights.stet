@@ -22,7 +22,7 @@ pub fn shares(weights: [F64]) -> List<F64>? {
 // Like normalize, for weights of any size. Scaling the largest to 1 keeps their total far from both
 // 0 and infinity.
 pub fn scale_and_normalize(edit weights: [F64]) {
-  proved require weights.size > 0, are_weights(weights)
+  require weights.size > 0, weights.all(weight => weight.is_finite() and weight >= 0.0)
   claim is_distribution(weights) and are_shares(weights, scaled(old weights))
 
   largest = weights.max() else panic("there's a weight")
