@@ -7,7 +7,10 @@ part proofs/game
 import ./refusal { BadDecision, Problem, Refusal, Step, max_payoff }
 import ./rules { Decision, Outcome, Player, Turn }
 import ./side { Move, Side, no_move }
-import ./walk { Place, Trail, Visit, Walk, branches, is_depth_first, records, records_all, waiting }
+import ./walk {
+  Offer, first_offers, lists, lists_all, offer_at, Place, Trail, Visit, Walk, branches,
+  is_depth_first, records, records_all, waiting,
+}
 import ./weights
 
 // A game that has passed every check. Its copies share their memory.
@@ -36,12 +39,13 @@ pub fn Game.new<State: Owned, E>(
   rules: fn(State) -> Turn<State> fails E,
   max_positions: Size? = none,
 ) -> Game fails Refusal | E {
-  // The whole walk was made, and the game has each decision in it.
+  // The whole walk was made, and the game has just the decisions in it, in its order.
   claim if succeeds {
     any walk: Walk<State> {
       walk.follows(start, rules)
         and waiting(start, walk.visits).is_empty()
         and records_all(result.sides.value, walk.visits)
+        and lists_all(result.sides.value, walk.visits)
     }
   }
 
@@ -68,7 +72,7 @@ pub fn Game.new<State: Owned, E>(
     invariant walk.follows(origin, rules)
     invariant stand_for(explorer.unexplored, waiting(origin, walk.visits), explorer.sides)
     invariant branch_off(waiting(origin, walk.visits), path)
-    invariant records_all(explorer.sides, walk.visits)
+    invariant records_all(explorer.sides, walk.visits) and lists_all(explorer.sides, walk.visits)
 
     spec places = waiting(origin, walk.visits)
     spec place = places[places.size - 1]
@@ -100,6 +104,8 @@ pub fn Game.new<State: Owned, E>(
       branches(visit.turn, visit.trail, 0),
     )
     proof still_records_all(before.sides, explorer.sides, walk.visits, visit)
+    proof still_lists(before.sides[0], explorer.sides[0], :first, walk.visits, visit)
+    proof still_lists(before.sides[1], explorer.sides[1], :second, walk.visits, visit)
     spec walk = Walk { visits: walk.visits + [visit] }
   }
 
@@ -112,6 +118,8 @@ fn Explorer.add(edit self, take turn: Turn<State>, route: Route, trail: ProofOnl
   claim if succeeds and route.follows(trail, old @sides) {
     @extends(old self, branches(turn, trail, 0)) and records(@sides, turn, trail)
   }
+
+  claim if succeeds { have_met(old @sides, @sides, offer_at(turn, trail)) }
 
   match take turn {
     :payoff(payoff) => @add_payoff(payoff, route)
@@ -164,6 +172,8 @@ fn Explorer.add_decision(
   claim if succeeds and route.follows(trail, old @sides) {
     @extends(old self, branches(turn, trail, 0)) and records(@sides, turn, trail)
   }
+
+  claim if succeeds { have_met(old @sides, @sides, offer_at(turn, trail)) }
 
   claim identical(@payoffs, old @payoffs)
 

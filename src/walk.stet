@@ -102,12 +102,51 @@ pub spec fn Walk.follows<State: Owned, E>(
   }
 }
 
+// A decision, as its player knows it.
+pub spec data Offer { player: Player, view: Text, names: List<Text>, after: Choice? }
+
+pub spec fn offer_at<State: Owned>(turn: Turn<State>, trail: Trail) -> Offer? {
+  :decision(Decision { player, view, actions }) = turn else return none
+  Offer { player, view, names: actions.map(action => action.name), after: trail.choice(player) }
+}
+
+pub spec fn Visit.offer(self) -> Offer? { offer_at(@turn, @trail) }
+
+pub spec fn Offer.is_in(self, sides: [Side; 2]) -> Bool {
+  sides[Int(@player)].records(@view, @names, @after)
+}
+
 // If the turn is a decision, it's on its player's side, under its whole view and with its actions.
 pub spec fn records<State: Owned>(sides: [Side; 2], turn: Turn<State>, trail: Trail) -> Bool {
-  :decision(Decision { player, view, actions }) = turn else return true
-  sides[Int(player)].records(view, actions.map(action => action.name), trail.choice(player))
+  offer = offer_at(turn, trail) else return true
+  offer.is_in(sides)
 }
 
 pub spec fn records_all<State: Owned>(sides: [Side; 2], visits: [Visit<State>]) -> Bool {
   every visit in visits { records(sides, visit.turn, visit.trail) }
+}
+
+// The first decision that the player faces with each view, in order.
+pub spec fn first_offers<State: Owned>(visits: [Visit<State>], player: Player) -> [Offer] {
+  claim every offer in result {
+    offer.player == player and any visit in visits { visit.offer() == offer }
+  }
+
+  visit = visits.last() else return []
+  earlier = first_offers(visits[..visits.size - 1], player)
+  offer = visit.offer() else return earlier
+  is_first = offer.player == player and every other in earlier { other.view != offer.view }
+  if is_first { earlier + [offer] } else { earlier }
+}
+
+// The side has just these views, in this order, and each one's actions in the order offered.
+pub spec fn lists(side: Side, offers: [Offer]) -> Bool {
+  side.situations.size == offers.size and every at, offer in offers {
+    side.situations.key_at(at) == offer.view
+      and side.situations.value_at(at).actions.keys() == offer.names
+  }
+}
+
+pub spec fn lists_all<State: Owned>(sides: [Side; 2], visits: [Visit<State>]) -> Bool {
+  lists(sides[0], first_offers(visits, :first)) and lists(sides[1], first_offers(visits, :second))
 }

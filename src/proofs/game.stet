@@ -89,3 +89,37 @@ proof fn still_records_all<State: Owned>(
   require records_all(before, visits), records(after, visit.turn, visit.trail)
   claim records_all(after, visits + [visit])
 }
+
+// A side only changes when its player meets a new view, which goes last.
+spec fn has_met(before: Side, after: Side, player: Player, met: Offer?) -> Bool {
+  if met is some(offer) and offer.player == player and not before.situations.has(offer.view) {
+    after.keeps(before)
+      and after.situations.keys() == before.situations.keys() + [offer.view]
+      and after.situations.get(offer.view) is some(stored)
+      and stored.actions.keys() == offer.names
+  } else {
+    identical(after, before)
+  }
+}
+
+spec fn have_met(before: [Side; 2], after: [Side; 2], met: Offer?) -> Bool {
+  has_met(before[0], after[0], :first, met) and has_met(before[1], after[1], :second, met)
+}
+
+proof fn still_lists<State: Owned>(
+  before: Side,
+  after: Side,
+  player: Player,
+  visits: [Visit<State>],
+  visit: Visit<State>,
+) {
+  require lists(before, first_offers(visits, player)), has_met(before, after, player, visit.offer())
+  claim lists(after, first_offers(visits + [visit], player))
+
+  prove identical((visits + [visit])[..visits.size], visits)
+
+  earlier = first_offers(visits, player)
+  if visit.offer() is some(offer) and offer.player == player {
+    prove before.situations.has(offer.view) == any other in earlier { other.view == offer.view }
+  }
+}
