@@ -6,10 +6,11 @@ part proofs/game
 
 import ./refusal { BadDecision, Problem, Refusal, Step, max_payoff }
 import ./rules { Decision, Outcome, Player, Turn }
-import ./side { Move, Side, no_move }
+import ./side { Move, Side, no_move, one_choice_for_each_move }
 import ./walk {
-  Offer, first_offers, lists, lists_all, offer_at, Place, Trail, Visit, Walk, branches,
-  is_depth_first, records, records_all, waiting,
+  Offer, Place, Trail, Visit, Walk, are_faultless, branches, clashes, describes, first_offers,
+  gives, is_depth_first, is_due, is_well_formed, lists, lists_all, offer_at, records, records_all,
+  total_payoff, waiting,
 }
 import ./weights
 
@@ -39,22 +40,31 @@ pub fn Game.new<State: Owned, E>(
   rules: fn(State) -> Turn<State> fails E,
   max_positions: Size? = none,
 ) -> Game fails Refusal | E {
-  // The whole walk was made, and the game has just the decisions in it, in its order.
+  // The walk reached its end with no fault, and the game has just its decisions and payoffs.
   claim if succeeds {
     any walk: Walk<State> {
       walk.follows(start, rules)
         and waiting(start, walk.visits).is_empty()
-        and records_all(result.sides.value, walk.visits)
-        and lists_all(result.sides.value, walk.visits)
+        and walk.visits.size <= (max_positions else walk.visits.size)
+        and are_faultless(walk.visits)
+        and result.is_built_from(walk.visits)
     }
   }
 
-  // A refusal's path leads to the place that the walk had got to.
-  claim if fails Refusal { path, .. } {
+  // A refusal is for the walk's first fault, and has the path to it.
+  claim if fails Refusal { problem, path } {
     any walk: Walk<State> {
       walk.follows(start, rules)
+        and are_faultless(walk.visits)
         and waiting(start, walk.visits).last() is some(next)
         and path == next.trail.path
+        and if problem is :too_many_positions {
+          max_positions == walk.visits.size
+        } else {
+          any turn: Turn<State> {
+            gives(rules, next.state, turn) and is_due(problem, turn, next.trail, walk.visits)
+          }
+        }
     }
   }
 
@@ -70,9 +80,10 @@ pub fn Game.new<State: Owned, E>(
   var path = List<Step>(), explored = 0
   while explorer.unexplored.pop() is some(position) {
     invariant walk.follows(origin, rules)
+    invariant explored == walk.visits.size and explored <= (max_positions else explored)
     invariant stand_for(explorer.unexplored, waiting(origin, walk.visits), explorer.sides)
     invariant branch_off(waiting(origin, walk.visits), path)
-    invariant records_all(explorer.sides, walk.visits) and lists_all(explorer.sides, walk.visits)
+    invariant has_taken_in(explorer.sides, explorer.payoffs, walk.visits)
 
     spec places = waiting(origin, walk.visits)
     spec place = places[places.size - 1]
@@ -82,6 +93,7 @@ pub fn Game.new<State: Owned, E>(
       path.push(step)
     }
 
+    proof recorded_visits_agree(explorer.sides, walk.visits)
     prove path == place.trail.path
     explored += 1
     if max_positions is some(limit) and explored > limit {
@@ -91,6 +103,8 @@ pub fn Game.new<State: Owned, E>(
     turn = rules(position.state)
     spec visit = Visit { state: place.state, trail: place.trail, turn }
     spec before = explorer
+    prove gives(rules, place.state, turn) by { unfold gives(rules, place.state, turn) }
+    proof an_earlier_visit_clashes(explorer.sides, walk.visits, turn, place.trail)
     explorer.add(turn, position.route, proof_only(place.trail)) catch problem {
       fail Refusal { problem, path }
     }
@@ -103,14 +117,30 @@ pub fn Game.new<State: Owned, E>(
       places[..places.size - 1],
       branches(visit.turn, visit.trail, 0),
     )
-    proof still_records_all(before.sides, explorer.sides, walk.visits, visit)
-    proof still_lists(before.sides[0], explorer.sides[0], :first, walk.visits, visit)
-    proof still_lists(before.sides[1], explorer.sides[1], :second, walk.visits, visit)
+    proof one_more_taken_in(before, explorer, walk.visits, visit, position.route)
     spec walk = Walk { visits: walk.visits + [visit] }
   }
 
+  proof recorded_visits_agree(explorer.sides, walk.visits)
   endings = explorer.payoffs.map((moves, payoff) => Ending { moves, payoff })
   Game { sides: Frozen.of(take explorer.sides), endings: Frozen.of(endings) }
+}
+
+// The game has each decision of these visits and no other, in their order. It has one ending for
+// each pair of last moves that a play has, with the total of those plays.
+spec fn Game.is_built_from<State: Owned>(self, visits: [Visit<State>]) -> Bool {
+  endings = @endings.value
+  records_all(@sides.value, visits)
+    and lists_all(@sides.value, visits)
+    and endings.all_distinct(ending => ending.moves)
+    and (every ending in endings {
+      total_payoff(visits, ending.moves, @sides.value) is some(total)
+        and identical(total, ending.payoff)
+    })
+    and every moves: [Move; 2] {
+      total_payoff(visits, moves, @sides.value) is none
+        or any ending in endings { ending.moves == moves }
+    }
 }
 
 fn Explorer.add(edit self, take turn: Turn<State>, route: Route, trail: ProofOnly<Trail>)
@@ -119,7 +149,16 @@ fn Explorer.add(edit self, take turn: Turn<State>, route: Route, trail: ProofOnl
     @extends(old self, branches(turn, trail, 0)) and records(@sides, turn, trail)
   }
 
-  claim if succeeds { have_met(old @sides, @sides, offer_at(turn, trail)) }
+  claim if succeeds {
+    is_well_formed(turn) and have_met(old @sides, @sides, offer_at(turn, trail))
+  }
+
+  claim if fails problem and route.follows(trail, old @sides) {
+    describes(problem, turn)
+      and (not is_well_formed(turn) or is_recorded_otherwise(old @sides, turn, trail))
+  }
+
+  claim if succeeds { has_paid(old @payoffs, @payoffs, turn, route) }
 
   match take turn {
     :payoff(payoff) => @add_payoff(payoff, route)
@@ -144,6 +183,7 @@ fn Explorer.add_chance(
     @extends(old self, branches(turn, trail, 0))
   }
 
+  claim if is_well_formed(turn) { succeeds } else { fails :bad_weights }
   claim identical(@sides, old @sides) and identical(@payoffs, old @payoffs)
 
   spec all = outcomes
@@ -173,7 +213,14 @@ fn Explorer.add_decision(
     @extends(old self, branches(turn, trail, 0)) and records(@sides, turn, trail)
   }
 
-  claim if succeeds { have_met(old @sides, @sides, offer_at(turn, trail)) }
+  claim if succeeds {
+    is_well_formed(turn) and have_met(old @sides, @sides, offer_at(turn, trail))
+  }
+
+  claim if fails problem and route.follows(trail, old @sides) {
+    describes(problem, turn)
+      and (not is_well_formed(turn) or is_recorded_otherwise(old @sides, turn, trail))
+  }
 
   claim identical(@payoffs, old @payoffs)
 

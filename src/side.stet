@@ -260,3 +260,22 @@ pub spec fn Side.keeps(self, earlier: Side) -> Bool {
     }
   }
 }
+
+pub proof fn one_choice_for_each_move(side: Side, one: Choice?, other: Choice?, move: Int) {
+  require side.numbers(one, move), side.numbers(other, move)
+  claim one == other
+
+  if one is some(a)
+      and other is some(b)
+      and side.situations.position(a.view) is some(i)
+      and side.situations.position(b.view) is some(j) {
+    prove side.situations.value_at(i).first <= move < side.situations.value_at(i).end()
+    prove side.situations.value_at(j).first <= move < side.situations.value_at(j).end()
+    prove i == j
+  }
+}
+
+pub spec fn Side.knows(self, choice: Choice?) -> Bool {
+  made = choice else return true
+  @situations.get(made.view) is some(situation) and situation.actions.has(made.action)
+}

@@ -178,9 +178,9 @@ internal fn from_move_weights(game: Game, player: Player, move_weights: [F64]) -
   Strategy { game, player, probabilities: game.side(player).scaled_probabilities(move_weights) }
 }
 
-pub spec fn Strategy.is_for(self, game: Game) -> Bool { identical(@game, game) }
+internal spec fn Strategy.is_for(self, game: Game) -> Bool { identical(@game, game) }
 
-pub spec fn Strategy.is_in_proportion_to(self, move_weights: [F64]) -> Bool {
+internal spec fn Strategy.is_in_proportion_to(self, move_weights: [F64]) -> Bool {
   side = @game.side(@player)
   every i in 0..side.situations.size {
     side.situations.value_at(i).follows(@probabilities, move_weights)

@@ -1,9 +1,9 @@
 // What a caller's rules mean, for the claims on Game.new: a depth-first walk of every position that
 // can happen. None of this runs.
 
-import ./refusal { Step }
+import ./refusal { Problem, Step }
 import ./rules { Decision, Player, Turn }
-import ./side { Choice, Side }
+import ./side { Choice, Move, Side, is_menu }
 import ./weights
 
 // How a position was reached: the steps, the probability of those that chance took, and each
@@ -97,9 +97,19 @@ pub spec fn Walk.follows<State: Owned, E>(
   start: State,
   rules: fn(State) -> Turn<State> fails E,
 ) -> Bool {
-  is_depth_first(start, @visits) and every visit in @visits {
-    rules(visit.state) returns turn and identical(turn, visit.turn)
-  }
+  is_depth_first(start, @visits)
+    and every visit in @visits { gives(rules, visit.state, visit.turn) }
+}
+
+// It's opaque so that a proof doesn't read the rules of each game that the project builds.
+pub spec fn gives<State: Owned, E>(
+  rules: fn(State) -> Turn<State> fails E,
+  state: State,
+  turn: Turn<State>,
+) -> Bool {
+  opaque
+
+  rules(state) returns given and identical(given, turn)
 }
 
 // A decision, as its player knows it.
@@ -149,4 +159,72 @@ pub spec fn lists(side: Side, offers: [Offer]) -> Bool {
 
 pub spec fn lists_all<State: Owned>(sides: [Side; 2], visits: [Visit<State>]) -> Bool {
   lists(sides[0], first_offers(visits, :first)) and lists(sides[1], first_offers(visits, :second))
+}
+
+// The two look alike, but differ in their actions or in what the player did last.
+pub spec fn Offer.clashes_with(self, other: Offer) -> Bool {
+  @player == other.player
+    and @view == other.view
+    and (@after != other.after
+      or not every name: Text { @names.has(name) == other.names.has(name) })
+}
+
+pub spec fn is_well_formed<State: Owned>(turn: Turn<State>) -> Bool {
+  match turn {
+    :payoff(payoff) => -1e270 <= payoff <= 1e270
+    :chance(outcomes) => weights.can_share(outcomes.map(outcome => outcome.weight))
+    :decision(decision) => is_menu(decision.actions.map(action => action.name))
+  }
+}
+
+pub spec fn clashes<State: Owned>(turn: Turn<State>, trail: Trail, visits: [Visit<State>]) -> Bool {
+  offer_at(turn, trail) is some(offer)
+    and any visit in visits { visit.offer() is some(other) and offer.clashes_with(other) }
+}
+
+pub spec fn are_faultless<State: Owned>(visits: [Visit<State>]) -> Bool {
+  every visit in visits {
+    is_well_formed(visit.turn) and not clashes(visit.turn, visit.trail, visits)
+  }
+}
+
+pub spec fn is_due<State: Owned>(
+  problem: Problem,
+  turn: Turn<State>,
+  trail: Trail,
+  earlier: [Visit<State>],
+) -> Bool {
+  describes(problem, turn) and (not is_well_formed(turn) or clashes(turn, trail, earlier))
+}
+
+// The problem is about this kind of turn, and has its payoff, or its player and view.
+pub spec fn describes<State: Owned>(problem: Problem, turn: Turn<State>) -> Bool {
+  match problem {
+    :bad_payoff(quoted) => turn is :payoff(payoff) and identical(payoff, quoted)
+    :bad_weights => turn is :chance(_)
+    :bad_decision(bad) =>
+      turn is :decision(decision) and decision.player == bad.player and decision.view == bad.view
+    :too_many_positions => false
+  }
+}
+
+// These are the numbers of the two players' latest choices.
+pub spec fn Trail.has_moves(self, moves: [Move; 2], sides: [Side; 2]) -> Bool {
+  sides[0].numbers(@first, moves[0]) and sides[1].numbers(@second, moves[1])
+}
+
+// Adds up the payoffs that follow these last moves, each multiplied by its probability. Returns
+// none if no play ends there.
+pub spec fn total_payoff<State: Owned>(
+  visits: [Visit<State>],
+  moves: [Move; 2],
+  sides: [Side; 2],
+) -> F64? {
+  visit = visits.last() else return none
+  earlier = total_payoff(visits[..visits.size - 1], moves, sides)
+  if visit.turn is :payoff(payoff) and visit.trail.has_moves(moves, sides) {
+    (earlier else 0.0) + visit.trail.probability * payoff
+  } else {
+    earlier
+  }
 }

@@ -5,8 +5,7 @@ part of game
 spec fn Route.follows(self, trail: Trail, sides: [Side; 2]) -> Bool {
   @length == trail.path.size
     and identical(@probability, trail.probability)
-    and sides[0].numbers(trail.first, @moves[0])
-    and sides[1].numbers(trail.second, @moves[1])
+    and trail.has_moves(@moves, sides)
 }
 
 spec fn Position.stands_for(self, place: Place<State>, sides: [Side; 2]) -> Bool {
@@ -122,4 +121,167 @@ proof fn still_lists<State: Owned>(
   if visit.offer() is some(offer) and offer.player == player {
     prove before.situations.has(offer.view) == any other in earlier { other.view == offer.view }
   }
+}
+
+spec fn all_well_formed<State: Owned>(visits: [Visit<State>]) -> Bool {
+  every visit in visits { is_well_formed(visit.turn) }
+}
+
+// The turn is a decision whose view is known, with other actions or after another choice.
+spec fn is_recorded_otherwise<State: Owned>(
+  sides: [Side; 2],
+  turn: Turn<State>,
+  trail: Trail,
+) -> Bool {
+  offer_at(turn, trail) is some(offer)
+    and sides[Int(offer.player)].situations.has(offer.view)
+    and not offer.is_in(sides)
+}
+
+proof fn recorded_visits_agree<State: Owned>(sides: [Side; 2], visits: [Visit<State>]) {
+  require records_all(sides, visits), all_well_formed(visits)
+  claim are_faultless(visits)
+
+  prove every visit in visits {
+    every other in visits {
+      if visit.offer() is some(one) and other.offer() is some(two) { not one.clashes_with(two) }
+    }
+  } by {
+    if visit.offer() is some(one) and other.offer() is some(two) {
+      recorded_offers_agree(sides, one, two)
+    }
+  }
+}
+
+proof fn recorded_offers_agree(sides: [Side; 2], one: Offer, two: Offer) {
+  require one.is_in(sides), two.is_in(sides)
+  claim not one.clashes_with(two)
+
+  side = sides[Int(one.player)]
+  if one.player == two.player
+      and one.view == two.view
+      and side.situations.get(one.view) is some(situation) {
+    one_choice_for_each_move(side, one.after, two.after, situation.previous)
+  }
+}
+
+proof fn an_earlier_visit_clashes<State: Owned>(
+  sides: [Side; 2],
+  visits: [Visit<State>],
+  turn: Turn<State>,
+  trail: Trail,
+) {
+  require records_all(sides, visits), lists_all(sides, visits)
+  claim if is_well_formed(turn) and is_recorded_otherwise(sides, turn, trail) {
+    clashes(turn, trail, visits)
+  }
+
+  if is_well_formed(turn)
+      and is_recorded_otherwise(sides, turn, trail)
+      and offer_at(turn, trail) is some(offer) {
+    side = sides[Int(offer.player)]
+    prove lists(side, first_offers(visits, offer.player)) by { cases offer.player }
+    if side.situations.position(offer.view) is some(at) {
+      first = first_offers(visits, offer.player)[at]
+      prove first.is_in(sides)
+      prove offer.clashes_with(first)
+    }
+  }
+}
+
+spec fn all_known<State: Owned>(sides: [Side; 2], visits: [Visit<State>]) -> Bool {
+  every visit in visits {
+    sides[0].knows(visit.trail.first) and sides[1].knows(visit.trail.second)
+  }
+}
+
+spec fn totals<State: Owned>(
+  sides: [Side; 2],
+  payoffs: Map<[Move; 2], F64>,
+  visits: [Visit<State>],
+) -> Bool {
+  all_known(sides, visits) and every moves: [Move; 2] {
+    identical(payoffs.get(moves), total_payoff(visits, moves, sides))
+  }
+}
+
+// Only a payoff changes the table, and only at its own moves.
+spec fn has_paid<State: Owned>(
+  before: Map<[Move; 2], F64>,
+  after: Map<[Move; 2], F64>,
+  turn: Turn<State>,
+  route: Route,
+) -> Bool {
+  :payoff(payoff) = turn else return identical(after, before)
+  after.get(route.moves) is some(total)
+    and identical(total, (before.get(route.moves) else 0.0) + route.probability * payoff)
+    and every moves: [Move; 2] {
+      moves == route.moves or identical(after.get(moves), before.get(moves))
+    }
+}
+
+proof fn still_totals<State: Owned>(
+  before: Explorer<State>,
+  after: Explorer<State>,
+  visits: [Visit<State>],
+  visit: Visit<State>,
+  route: Route,
+) {
+  require totals(before.sides, before.payoffs, visits), route.follows(visit.trail, before.sides)
+  require after.sides[0].keeps(before.sides[0]), after.sides[1].keeps(before.sides[1])
+  require has_paid(before.payoffs, after.payoffs, visit.turn, route)
+  claim totals(after.sides, after.payoffs, visits + [visit])
+
+  prove identical((visits + [visit])[..visits.size], visits)
+  prove every moves: [Move; 2] {
+    identical(after.payoffs.get(moves), total_payoff(visits + [visit], moves, after.sides))
+  } by {
+    new_moves_change_no_total(before.sides, after.sides, visits, moves)
+    prove visit.trail.has_moves(moves, after.sides) == (moves == route.moves)
+  }
+}
+
+proof fn new_moves_change_no_total<State: Owned>(
+  before: [Side; 2],
+  after: [Side; 2],
+  visits: [Visit<State>],
+  moves: [Move; 2],
+) {
+  require after[0].keeps(before[0]), after[1].keeps(before[1]), all_known(before, visits)
+  claim identical(total_payoff(visits, moves, after), total_payoff(visits, moves, before))
+
+  if visits.size > 0 {
+    new_moves_change_no_total(before, after, visits[..visits.size - 1], moves)
+  }
+}
+
+spec fn has_taken_in<State: Owned>(
+  sides: [Side; 2],
+  payoffs: Map<[Move; 2], F64>,
+  visits: [Visit<State>],
+) -> Bool {
+  all_well_formed(visits)
+    and records_all(sides, visits)
+    and lists_all(sides, visits)
+    and totals(sides, payoffs, visits)
+}
+
+proof fn one_more_taken_in<State: Owned>(
+  before: Explorer<State>,
+  after: Explorer<State>,
+  visits: [Visit<State>],
+  visit: Visit<State>,
+  route: Route,
+) {
+  require has_taken_in(before.sides, before.payoffs, visits),
+    route.follows(visit.trail, before.sides)
+  require is_well_formed(visit.turn), records(after.sides, visit.turn, visit.trail)
+  require have_met(before.sides, after.sides, visit.offer()),
+    has_paid(before.payoffs, after.payoffs, visit.turn, route)
+  claim has_taken_in(after.sides, after.payoffs, visits + [visit])
+
+  still_records_all(before.sides, after.sides, visits, visit)
+  still_lists(before.sides[0], after.sides[0], :first, visits, visit)
+  still_lists(before.sides[1], after.sides[1], :second, visits, visit)
+  still_totals(before, after, visits, visit, route)
 }
