@@ -35,6 +35,7 @@ pub type BadWeights = strategy.BadWeights
 // Solves a game in one run. To watch the gap and go on for longer, use a Solver.
 pub fn solve(game: Game, iterations: Size) -> Report {
   claim identical(result, Solver.new(game).after(iterations).report())
+  claim result.first.is_for(game) and result.second.is_for(game)
 
   var solver = Solver.new(game)
   solver.run(iterations)

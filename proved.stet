@@ -1,6 +1,39 @@
 // Laws about several calls. This file is only here for its proofs, and callers can't import it.
 
+import ./hidden_strategies { solve }
+import ./src/game { Game }
+import ./src/rules { Decision, Turn }
 import ./src/solver { Solver }
+import ./src/walk { gives, is_play }
+import ./src/weights { is_distribution }
+
+// Wherever a play can go, the player who decides there finds a mix under their view. It has just
+// the actions that the rules offer there, and adds up to 1. So a game whose look-alikes offer
+// different actions never gets this far.
+pub fn a_solution_fits_every_position(
+  start: Int,
+  rules: fn(Int) -> Turn<Int>,
+  iterations: Size,
+  play: List<Int>,
+  decision: Decision<Int>,
+) -> ProofOnly<Bool> {
+  claim if succeeds
+      and is_play(start, rules, play)
+      and gives(rules, play[play.size - 1], :decision(decision)) {
+    result
+  }
+
+  game = Game.new(start, rules)
+  report = solve(game, iterations)
+  strategy = if decision.player is :first { report.first } else { report.second }
+  prove strategy.is_for(game) and strategy.player == decision.player
+  mix = strategy.mix(decision.view) else return proof_only(false)
+  proof_only(
+    is_distribution(mix.values()) and every name: Text {
+      mix.has(name) == decision.actions.any(action => action.name == name)
+    }
+  )
+}
 
 // However a run is cut into batches, it ends in the same solver, bit for bit.
 pub fn batches_equal_one_run(start: Solver, batches: [Size]) -> ProofOnly<Bool> {

@@ -8,9 +8,9 @@ import ./refusal { BadDecision, Problem, Refusal, Step, max_payoff }
 import ./rules { Decision, Outcome, Player, Turn }
 import ./side { Move, Side, no_move, one_choice_for_each_move }
 import ./walk {
-  Offer, Place, Trail, Visit, Walk, are_faultless, branches, clashes, describes, first_offers,
-  gives, is_depth_first, is_due, is_well_formed, lists, lists_all, offer_at, records, records_all,
-  total_payoff, waiting,
+  Offer, Place, Trail, Visit, Walk, allows, are_faultless, branches, clashes, describes,
+  first_offers, gives, gives_one_turn, is_depth_first, is_due, is_play, is_well_formed, lists,
+  lists_all, offer_at, records, records_all, total_payoff, visits_every_play, waiting,
 }
 import ./weights
 
@@ -48,6 +48,17 @@ pub fn Game.new<State: Owned, E>(
         and walk.visits.size <= (max_positions else walk.visits.size)
         and are_faultless(walk.visits)
         and result.is_built_from(walk.visits)
+    }
+  }
+
+  // No position that a play can reach is overlooked, however unlikely it is.
+  claim if succeeds {
+    every play: List<State> {
+      every turn: Turn<State> {
+        if is_play(start, rules, play) and gives(rules, play[play.size - 1], turn) {
+          allows(result.sides.value, turn)
+        }
+      }
     }
   }
 
@@ -122,6 +133,7 @@ pub fn Game.new<State: Owned, E>(
   }
 
   proof recorded_visits_agree(explorer.sides, walk.visits)
+  proof has_every_play(explorer.sides, origin, rules, walk)
   endings = explorer.payoffs.map((moves, payoff) => Ending { moves, payoff })
   Game { sides: Frozen.of(take explorer.sides), endings: Frozen.of(endings) }
 }

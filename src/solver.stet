@@ -44,6 +44,7 @@ pub fn Solver.new(game: Game) -> Solver {
 pub fn Solver.run(edit self, iterations: Size) {
   claim @iterations == old @iterations + iterations
   claim identical(self, (old self).after(iterations))
+  claim identical(@game, old @game)
 
   for done in 0..iterations {
     invariant @iterations == old @iterations + done
@@ -106,6 +107,7 @@ pub spec fn Report.measures_its_strategies(self) -> Bool {
 // This takes about as long as a few iterations, and doesn't affect later ones.
 pub fn Solver.report(self) -> Report {
   claim identical(result.first, @average(:first)) and identical(result.second, @average(:second))
+  claim result.first.is_for(@game) and result.second.is_for(@game)
   claim result.measures_its_strategies()
 
   first = @average(:first)

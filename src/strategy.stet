@@ -178,7 +178,7 @@ internal fn from_move_weights(game: Game, player: Player, move_weights: [F64]) -
   Strategy { game, player, probabilities: game.side(player).scaled_probabilities(move_weights) }
 }
 
-internal spec fn Strategy.is_for(self, game: Game) -> Bool { identical(@game, game) }
+pub spec fn Strategy.is_for(self, game: Game) -> Bool { identical(@game, game) }
 
 internal spec fn Strategy.is_in_proportion_to(self, move_weights: [F64]) -> Bool {
   side = @game.side(@player)

@@ -1,6 +1,8 @@
 // What a caller's rules mean, for the claims on Game.new: a depth-first walk of every position that
 // can happen. None of this runs.
 
+part proofs/walk
+
 import ./refusal { Problem, Step }
 import ./rules { Decision, Player, Turn }
 import ./side { Choice, Move, Side, is_menu }
@@ -227,4 +229,36 @@ pub spec fn total_payoff<State: Owned>(
   } else {
     earlier
   }
+}
+
+// Each state follows from the one before, by an action or by an outcome that can happen. This says
+// which positions a game has without the walk, so that a mistake in that can't hide one.
+pub spec fn is_play<State: Owned, E>(
+  start: State,
+  rules: fn(State) -> Turn<State> fails E,
+  states: [State],
+) -> Bool {
+  states.size > 0 and identical(states[0], start) and every at in 1..states.size {
+    any turn: Turn<State> {
+      gives(rules, states[at - 1], turn) and can_lead_to(turn, states[at])
+    }
+  }
+}
+
+pub spec fn can_lead_to<State: Owned>(turn: Turn<State>, state: State) -> Bool {
+  match turn {
+    :payoff(_) => false
+    :chance(outcomes) => any outcome in outcomes {
+      outcome.weight > 0.0 and identical(outcome.next, state)
+    }
+    :decision(decision) => any action in decision.actions { identical(action.next, state) }
+  }
+}
+
+// The turn is well formed, and if it's a decision, its view has just its actions.
+pub spec fn allows<State: Owned>(sides: [Side; 2], turn: Turn<State>) -> Bool {
+  :decision(Decision { player, view, actions }) = turn else return is_well_formed(turn)
+  is_well_formed(turn)
+    and sides[Int(player)].situations.get(view) is some(situation)
+    and situation.offers_just(actions.map(action => action.name))
 }

@@ -285,3 +285,29 @@ proof fn one_more_taken_in<State: Owned>(
   still_lists(before.sides[1], after.sides[1], :second, visits, visit)
   still_totals(before, after, visits, visit, route)
 }
+
+proof fn has_every_play<State: Owned, E>(
+  sides: [Side; 2],
+  start: State,
+  rules: fn(State) -> Turn<State> fails E,
+  walk: Walk<State>,
+) {
+  require walk.follows(start, rules), waiting(start, walk.visits).is_empty()
+  require records_all(sides, walk.visits), all_well_formed(walk.visits)
+  claim every play: List<State> {
+    every turn: Turn<State> {
+      if is_play(start, rules, play) and gives(rules, play[play.size - 1], turn) {
+        allows(sides, turn)
+      }
+    }
+  } by {
+    if is_play(start, rules, play) {
+      visits_every_play(start, rules, walk, play)
+      if walk.visits.first_where(visit => identical(visit.state, play[play.size - 1]))
+          is some(found) {
+        gives_one_turn(rules, found.state, found.turn, turn)
+        prove allows(sides, found.turn)
+      }
+    }
+  }
+}
