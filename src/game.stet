@@ -275,6 +275,8 @@ pub fn Game.views(self, player: Player) -> List<Text> {
 // Returns what each of the player's moves gains in the plays where it's their last, weighted by how
 // likely chance and the opponent are to go along.
 internal fn Game.final_gains(self, player: Player, opponent_reach: [F64]) -> List<F64> {
+  claim result.size == @side(player).move_count
+
   own = Int(player)
   other = Int(player.opponent())
   sign = if player is :first { 1.0 } else { -1.0 }

@@ -2,6 +2,7 @@
 
 import math
 import ./game { Game }
+import ./plans
 import ./rules { Player }
 import ./side { first_move, no_move }
 import ./weights
@@ -119,15 +120,28 @@ pub data BestResponse { strategy: Strategy, value: F64 }
 pub fn Strategy.best_response(self) -> BestResponse {
   claim result.strategy.player != @player and result.strategy.is_for(@game)
 
+  // It follows one plan and wins what that plan is worth, and no other plan is worth more.
+  claim any plan: List<Size> {
+    responder = @game.side(result.strategy.player)
+    gains = @game.final_gains(result.strategy.player, @reach())
+    plan.size == responder.situations.size
+      and plans.plays(responder, result.strategy.probabilities, plan)
+      and identical(result.value, plans.worth(responder, gains, plan)[no_move])
+      and plans.is_best(responder, gains, plan)
+  }
+
   opponent = @player.opponent()
   side = @game.side(opponent)
   var values = @game.final_gains(opponent, @reach())
   var probabilities = List.filled(side.move_count, 0.0)
   probabilities[no_move] = 1.0
+  spec gains = values
+  spec var plan = List<Size>()
 
   // Going backward, a move's value has all that follows it by the time that it's compared.
   for index in reverse 0..side.situations.size {
-    invariant probabilities.size == side.move_count
+    invariant plan.size == side.situations.size - index and plans.plays(side, probabilities, plan)
+    invariant identical(values, plans.worth(side, gains, plan)) and plans.is_best(side, gains, plan)
     invariant every move in 1..first_move(side.situations, index) { probabilities[move] == 0.0 }
     invariant every i in index..side.situations.size {
       weights.is_distribution(side.situations.value_at(i).part_of(probabilities))
@@ -145,6 +159,8 @@ pub fn Strategy.best_response(self) -> BestResponse {
       )
     }
 
+    proof plans.one_more_best_move(side, gains, plan, best)
+    spec plan = [Size(best)] + plan
     values[situation.previous] += values[best]
   }
 
@@ -155,7 +171,8 @@ pub fn Strategy.best_response(self) -> BestResponse {
 fn position_of_best(values: [F64]) -> Size {
   claim result < values.size
   claim if every value in values { not value.is_nan() } {
-    result < values.size and every value in values { value <= values[result] }
+    (every value in values { value <= values[result] })
+      and every at in 0..result { values[at] < values[result] }
   }
 
   values.find_max_by(value => value) else panic("every situation has an action")
