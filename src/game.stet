@@ -6,11 +6,11 @@ part proofs/game
 
 import ./refusal { BadDecision, Problem, Refusal, Step, max_payoff }
 import ./rules { Decision, Outcome, Player, Turn }
-import ./side { Move, Side, no_move, one_choice_for_each_move }
+import ./side { Move, Side, no_move }
 import ./walk {
   Offer, Place, Trail, Visit, Walk, allows, are_faultless, branches, clashes, describes,
-  first_offers, gives, gives_one_turn, is_depth_first, is_due, is_play, is_well_formed, lists,
-  lists_all, offer_at, records, records_all, total_payoff, visits_every_play, waiting,
+  first_offers, gives, is_depth_first, is_due, is_play, is_well_formed, lists, lists_all, offer_at,
+  records, records_all, total_payoff, visits_every_play, waiting,
 }
 import ./weights
 
@@ -201,7 +201,6 @@ fn Explorer.add_chance(
   spec all = outcomes
   shares = weights.shares(outcomes.map(outcome => outcome.weight)) else fail :bad_weights
   while outcomes.pop() is some(outcome) {
-    invariant outcomes.size <= all.size and identical(outcomes, all[..outcomes.size])
     invariant if route.follows(trail, old @sides) {
       @extends(old self, branches(Turn.chance(all), trail, outcomes.size))
     }

@@ -74,9 +74,7 @@ pub proof fn one_more_best_move(side: Side, gains: [F64], plan: [Size], best: Si
       }
     } by {
       if other.size == longer.size and is_plan(side, other) {
-        prove is_plan(side, other[1..])
         theirs = worth(side, gains, other[1..])
-        prove every move, value in theirs { not value > values[move] }
         sum_is_no_larger(
           theirs[situation.previous],
           theirs[other[0]],
@@ -92,6 +90,7 @@ proof fn sum_is_no_larger(a: F64, b: F64, c: F64, d: F64) {
   require not a > c, not b > d
   claim not a + b > c + d
 
+  // The prover follows one side of a sum at a time.
   prove not a + b > c + b
   prove not c + b > c + d
 }

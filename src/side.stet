@@ -122,7 +122,6 @@ fn distinct(actions: [Text]) -> Set<Text> fails Conflict {
   var seen = Set<Text>()
   for at, action in actions {
     invariant seen.keys() == actions[..at]
-    invariant every name: Text { seen.has(name) == actions[..at].has(name) }
 
     if not seen.add(action) { fail :repeated_action(action) }
   }
@@ -158,7 +157,6 @@ pub fn Side.probabilities(self, move_weights: [F64]) -> List<F64> {
   for index in 0..@situations.size {
     spec done = first_move(@situations, index)
 
-    invariant shares.size == @move_count and 1 <= done <= @move_count
     invariant if weights.none_below_zero(move_weights) {
       (every move in 0..done { 0.0 <= shares[move] <= 1.0 })
         and every move in 1..done { move_weights[move].is_finite() }
@@ -182,7 +180,6 @@ pub fn Side.scaled_probabilities(self, move_weights: [F64]) -> List<F64> {
   var shares = copy move_weights
   shares[no_move] = 1.0
   for index in 0..@situations.size {
-    invariant shares.size == @move_count
     invariant every move in first_move(@situations, index)..@move_count {
       identical(shares[move], move_weights[move])
     }
@@ -194,7 +191,6 @@ pub fn Side.scaled_probabilities(self, move_weights: [F64]) -> List<F64> {
 
     situation = @situations.value_at(index)
     spec before = shares
-    prove identical(situation.part_of(shares), situation.part_of(move_weights))
 
     // allow(slow-guard): it's one more pass over the weights, and no iteration comes here.
     weights.scale_and_normalize(edit shares[situation.first..situation.end()])
@@ -258,20 +254,6 @@ pub spec fn Side.keeps(self, earlier: Side) -> Bool {
     if earlier.situations.has(view) {
       identical(@situations.get(view), earlier.situations.get(view))
     }
-  }
-}
-
-pub proof fn one_choice_for_each_move(side: Side, one: Choice?, other: Choice?, move: Int) {
-  require side.numbers(one, move), side.numbers(other, move)
-  claim one == other
-
-  if one is some(a)
-      and other is some(b)
-      and side.situations.position(a.view) is some(i)
-      and side.situations.position(b.view) is some(j) {
-    prove side.situations.value_at(i).first <= move < side.situations.value_at(i).end()
-    prove side.situations.value_at(j).first <= move < side.situations.value_at(j).end()
-    prove i == j
   }
 }
 

@@ -29,6 +29,8 @@ pub fn Strategy.new(game: Game, player: Player, weight: fn(Str, Str) -> F64) -> 
   situations = game.side(player).situations
   for index in 0..situations.size {
     invariant probabilities.size == first_move(situations, index)
+
+    // The situations so far add up to 1, and appending leaves them as they are.
     invariant every i in 0..index {
       weights.is_distribution(situations.value_at(i).part_of(probabilities))
     }

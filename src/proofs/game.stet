@@ -56,8 +56,6 @@ proof fn one_more_visit<State: Owned>(start: State, visits: [Visit<State>], visi
     waiting(start, visits + [visit]),
     places[..places.size - 1] + branches(visit.turn, visit.trail, 0),
   )
-
-  prove identical((visits + [visit])[..visits.size], visits)
 }
 
 proof fn still_branch_off<State: Owned>(places: [Place<State>], path: [Step], turn: Turn<State>) {
@@ -146,22 +144,6 @@ proof fn recorded_visits_agree<State: Owned>(sides: [Side; 2], visits: [Visit<St
     every other in visits {
       if visit.offer() is some(one) and other.offer() is some(two) { not one.clashes_with(two) }
     }
-  } by {
-    if visit.offer() is some(one) and other.offer() is some(two) {
-      recorded_offers_agree(sides, one, two)
-    }
-  }
-}
-
-proof fn recorded_offers_agree(sides: [Side; 2], one: Offer, two: Offer) {
-  require one.is_in(sides), two.is_in(sides)
-  claim not one.clashes_with(two)
-
-  side = sides[Int(one.player)]
-  if one.player == two.player
-      and one.view == two.view
-      and side.situations.get(one.view) is some(situation) {
-    one_choice_for_each_move(side, one.after, two.after, situation.previous)
   }
 }
 
@@ -180,11 +162,9 @@ proof fn an_earlier_visit_clashes<State: Owned>(
       and is_recorded_otherwise(sides, turn, trail)
       and offer_at(turn, trail) is some(offer) {
     side = sides[Int(offer.player)]
-    prove lists(side, first_offers(visits, offer.player)) by { cases offer.player }
     if side.situations.position(offer.view) is some(at) {
       first = first_offers(visits, offer.player)[at]
       prove first.is_in(sides)
-      prove offer.clashes_with(first)
     }
   }
 }
@@ -232,12 +212,10 @@ proof fn still_totals<State: Owned>(
   require has_paid(before.payoffs, after.payoffs, visit.turn, route)
   claim totals(after.sides, after.payoffs, visits + [visit])
 
-  prove identical((visits + [visit])[..visits.size], visits)
   prove every moves: [Move; 2] {
     identical(after.payoffs.get(moves), total_payoff(visits + [visit], moves, after.sides))
   } by {
     new_moves_change_no_total(before.sides, after.sides, visits, moves)
-    prove visit.trail.has_moves(moves, after.sides) == (moves == route.moves)
   }
 }
 
@@ -281,6 +259,8 @@ proof fn one_more_taken_in<State: Owned>(
   claim has_taken_in(after.sides, after.payoffs, visits + [visit])
 
   still_records_all(before.sides, after.sides, visits, visit)
+
+  // Each side has its own list.
   still_lists(before.sides[0], after.sides[0], :first, visits, visit)
   still_lists(before.sides[1], after.sides[1], :second, visits, visit)
   still_totals(before, after, visits, visit, route)
@@ -301,13 +281,6 @@ proof fn has_every_play<State: Owned, E>(
       }
     }
   } by {
-    if is_play(start, rules, play) {
-      visits_every_play(start, rules, walk, play)
-      if walk.visits.first_where(visit => identical(visit.state, play[play.size - 1]))
-          is some(found) {
-        gives_one_turn(rules, found.state, found.turn, turn)
-        prove allows(sides, found.turn)
-      }
-    }
+    if is_play(start, rules, play) { visits_every_play(start, rules, walk, play) }
   }
 }

@@ -22,30 +22,7 @@ pub proof fn visits_every_play<State: Owned, E>(
 
   last = states.size - 1
   nothing_is_dropped(start, walk.visits, states[last])
-  if last > 0 {
-    visits_every_play(start, rules, walk, states[..last])
-    prove every turn: Turn<State> {
-      every visit in walk.visits {
-        if gives(rules, states[last - 1], turn) and identical(visit.state, states[last - 1]) {
-          identical(visit.turn, turn)
-        }
-      }
-    } by {
-      gives_one_turn(rules, states[last - 1], turn, visit.turn)
-    }
-  }
-}
-
-pub proof fn gives_one_turn<State: Owned, E>(
-  rules: fn(State) -> Turn<State> fails E,
-  state: State,
-  one: Turn<State>,
-  other: Turn<State>,
-) {
-  claim if gives(rules, state, one) and gives(rules, state, other) { identical(one, other) }
-
-  unfold gives(rules, state, one)
-  unfold gives(rules, state, other)
+  if last > 0 { visits_every_play(start, rules, walk, states[..last]) }
 }
 
 // The start, and whatever a visit can lead to, has been visited or is waiting.
@@ -57,18 +34,8 @@ proof fn nothing_is_dropped<State: Owned>(start: State, visits: [Visit<State>], 
 
   if visits.last() is some(visit) {
     earlier = visits[..visits.size - 1]
-    before = waiting(start, earlier)
-    added = branches(visit.turn, visit.trail, 0)
     nothing_is_dropped(start, earlier, state)
     has_every_branch(visit.turn, visit.trail, 0, state)
-    prove identical(waiting(start, visits), before[..before.size - 1] + added)
-    prove if is_visited(earlier, state) { is_visited(visits, state) }
-    prove if is_among(before, state) {
-      identical(visit.state, state) or is_among(waiting(start, visits), state)
-    }
-
-    prove if can_lead_to(visit.turn, state) { is_among(added, state) }
-    prove if is_among(added, state) { is_among(waiting(start, visits), state) }
   }
 }
 

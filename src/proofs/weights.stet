@@ -38,10 +38,7 @@ proof fn one_more_share(sum: F64, earlier: F64, weight: F64, total: F64, count: 
   require (sum - earlier / total).abs() <= F64(count) * 2e-15
   claim ((sum + weight / total) - (earlier + weight) / total).abs() <= F64(count + 1) * 2e-15
 
-  prove weight <= total
   prove 0.0 <= earlier / total <= 1.0
-  prove 0.0 <= F64(count) * 2e-15 <= 0.6
-  prove -1.0 <= sum <= 2.0
 
   error_of_one_share(sum, earlier, weight, total, F64(count) * 2e-15)
   tolerance_grows(count)
@@ -68,7 +65,6 @@ proof fn partial_sum_of_equal_shares(found: [F64], count: Int) {
     last = count - 1
     partial_sum_of_equal_shares(found, last)
     prove identical(found[..count].sum(), found[..last].sum() + 1.0 / F64(found.size))
-    prove F64(last) + 1.0 == F64(count)
     one_more_share(found[..last].sum(), F64(last), 1.0, F64(found.size), last)
   }
 }
@@ -117,8 +113,5 @@ proof fn partial_sum_of_one_choice(numbers: [F64], chosen: Int, count: Int) {
 
   claim numbers[..count].sum() == if chosen < count { 1.0 } else { 0.0 }
 
-  if count > 0 {
-    partial_sum_of_one_choice(numbers, chosen, count - 1)
-    prove identical(numbers[..count].sum(), numbers[..count - 1].sum() + numbers[count - 1])
-  }
+  if count > 0 { partial_sum_of_one_choice(numbers, chosen, count - 1) }
 }
