@@ -14,9 +14,11 @@
 
 ## Other rules that a user would notice
 - The two players' views are separate, so both may use the same text.
+- Views and action names are compared byte for byte, so case and spaces matter.
 - Views are listed in the order that a depth-first walk finds them, and a view's actions in the order that it first offered them.
 - An outcome of weight 0 isn't explored, so nothing after it is checked or gets a strategy.
-- Only a game's first problem is reported. A failure of the caller's rules is passed on as it is.
+- An outcome's index in a refusal's path is its place in the caller's list, counting those of weight 0.
+- Only the first problem that a depth-first walk meets is reported. A failure of the caller's rules is passed on as it is.
 - `max_positions` counts every position, endings included, once for each path to it. There's no limit by default.
 - One iteration updates the first player and then the second. Iteration t counts t times in the average.
 - An average strategy is even before any iteration, and in a situation that the player's own play has never led to.

@@ -93,22 +93,47 @@ Liar's dice with one die each has about 295,000 positions and 24,576 situations.
 to build and 1.3 ms for an iteration, and 300 iterations bring its gap to 0.002.
 
 ## What's proved, and what's tested
-Proved, for calls that return:
+The proofs cover calls that return, and don't show that a call ends or never panics. Those about your
+rules, or the weights that you give `Strategy.new`, take them to be a function with no effects.
+`Game.new` is proved for any rules whose states are Ints, and for this project's own games. Stet
+leaves other types of state to the program that uses them, though the code never looks inside one.
+
+**Proved of a game** (src/walk.stet has the definitions):
+- A game that's accepted has none of the faults listed above, at any position that a play can reach,
+  however unlikely it is.
+- A refusal is for the first fault that a depth-first walk meets, or for `max_positions`, and its
+  path leads there. For a bad decision it names the player and the view, but which conflict it names
+  is only tested.
+- A game has each view of that walk, whole, with just its actions, and no other view. Views and
+  actions are listed in the order that they were found.
+- Its table of payoffs has every play, multiplied by the probability of its chance events.
+
+**Proved of strategies and reports:**
+- Look-alike situations share one mix, which has just the actions offered there. Any other action
+  has a probability of 0.
+- In every strategy, each view's probabilities are between 0 and 1, and add up to 1 within 2e-15 for
+  each action. `mix`, `mixes` and `probability` give the same numbers.
 - Any series of batches leaves a solver exactly as one run of the same length does, bit for bit.
-- When a decision is recorded under a view that its player has had before, it's refused unless it has
-  the same actions and follows the same move. Otherwise it shares the first one's moves, and a
-  strategy has one probability for each move. No well-formed decision is refused for another reason.
-- A strategy lists just the actions that were recorded for a view, and gives any other a probability
-  of 0.
-- The step that turns finite weights of 0 or more into probabilities keeps each between 0 and 1.
+- No regret is below 0. The sums behind an average are finite and at least 0, and the average is in
+  proportion to them.
+- A report has the solver's averages and a best response to each. Its value is worked out from those
+  averages, and its gap is the sum of the responses' values.
+- A best response picks one action for each view, and no other way to pick them is worth more, given
+  what each move gains against the strategy, unless a sum is NaN. Working out those gains is only
+  tested.
 
-Only tested:
-- That exploring the rules records every decision, chance event and payoff correctly. Random games
-  are compared with the definitions of the refusals, and with plain walks of their trees.
-- That a view's probabilities add up to 1.
-- That best responses, values and gaps are right, by trying every plan in small random games.
-- That the averages are those of a textbook CFR+, and that the gap shrinks. Kuhn poker and Leduc
-  hold'em reach their known values.
+**Checked on every iteration:** that the regrets and their totals are finite. The limit on payoffs is
+there to keep them so, but the prover can't follow numbers that large. If one overflowed, the call
+would panic, and not give wrong probabilities. Indexes and counts are checked as the code runs too.
 
-Indexes and counts are checked as the code runs. The arithmetic is in F64, so values carry rounding
-errors, and a gap of 0 may come out just below it.
+**Only tested:**
+- That gains, and so values and gaps, are right. Small random games are compared with trying every
+  plan, and rare outcomes and actions with calculations by hand.
+- That an iteration is one of CFR+, by comparing the averages with a textbook version's.
+- That the gap shrinks, in runs of up to a million iterations. Kuhn poker and Leduc hold'em reach
+  their known values.
+- That `Strategy.new` plays each action in proportion to its weight, and when it fails.
+- That a refusal's message is right, and that a failure of your rules is passed on.
+
+The arithmetic is in F64, so values carry rounding errors, and a gap of 0 may come out just below it.
+A probability under about 1e-323 rounds to 0. What follows it is still checked, but pays nothing.
