@@ -8,9 +8,9 @@ import ./refusal { BadDecision, Problem, Refusal, Step, max_payoff }
 import ./rules { Decision, Outcome, Player, Turn }
 import ./side { Move, Side, no_move }
 import ./walk {
-  Offer, Place, Trail, Visit, Walk, allows, are_faultless, branches, clashes, describes,
-  first_offers, gives, is_depth_first, is_due, is_play, is_well_formed, lists, lists_all, offer_at,
-  records, records_all, total_payoff, visits_every_play, waiting,
+  Offer, Place, Trail, Visit, Walk, allows, always_had_room, are_faultless, branches, clashes,
+  describes, first_offers, gives, has_room, is_depth_first, is_due, is_play, is_well_formed, lists,
+  lists_all, offer_at, records, records_all, total_payoff, visits_every_play, waiting,
 }
 import ./weights
 
@@ -62,17 +62,19 @@ pub fn Game.new<State: Owned, E>(
     }
   }
 
-  // A refusal is for the walk's first fault, and has the path to it.
+  // A refusal is for the walk's first fault, and has the path to it. It comes as soon as the walk
+  // knows of too many positions, so the rules can't pile up more.
   claim if fails Refusal { problem, path } {
     any walk: Walk<State> {
       walk.follows(start, rules)
         and are_faultless(walk.visits)
+        and always_had_room(start, walk.visits, max_positions)
         and waiting(start, walk.visits).last() is some(next)
         and path == next.trail.path
         and if problem is :too_many_positions {
-          max_positions == walk.visits.size
+          not has_room(start, walk.visits, max_positions)
         } else {
-          any turn: Turn<State> {
+          has_room(start, walk.visits, max_positions) and any turn: Turn<State> {
             gives(rules, next.state, turn) and is_due(problem, turn, next.trail, walk.visits)
           }
         }
@@ -92,6 +94,7 @@ pub fn Game.new<State: Owned, E>(
   while explorer.unexplored.pop() is some(position) {
     invariant walk.follows(origin, rules)
     invariant explored == walk.visits.size and explored <= (max_positions else explored)
+    invariant always_had_room(origin, walk.visits, max_positions)
     invariant stand_for(explorer.unexplored, waiting(origin, walk.visits), explorer.sides)
     invariant branch_off(waiting(origin, walk.visits), path)
     invariant has_taken_in(explorer.sides, explorer.payoffs, walk.visits)

@@ -91,6 +91,23 @@ pub spec fn is_depth_first<State: Owned>(start: State, visits: [Visit<State>]) -
     and identical(next, Place { state: visit.state, trail: visit.trail })
 }
 
+// The positions that the walk knows of, whether visited or waiting, are within the limit.
+pub spec fn has_room<State: Owned>(start: State, visits: [Visit<State>], limit: Size?) -> Bool {
+  most = limit else return true
+  visits.size + waiting(start, visits).size <= most
+}
+
+// No visit was made once the walk knew of too many positions.
+pub spec fn always_had_room<State: Owned>(
+  start: State,
+  visits: [Visit<State>],
+  limit: Size?,
+) -> Bool {
+  if visits.is_empty() { return true }
+  earlier = visits[..visits.size - 1]
+  always_had_room(start, earlier, limit) and has_room(start, earlier, limit)
+}
+
 pub spec data Walk<State: Owned> { visits: List<Visit<State>> }
 
 // These are the first visits of the walk from `start`. There's only one such list of each length.

@@ -1,6 +1,8 @@
 // max_positions is there to stop a game before it fills memory.
 
 import hidden_strategies { Action, Decision, Game, Player, Refusal, Turn }
+import ../src/trees { Tree, turn }
+import ./random_games { random_game }
 
 const prices = 100
 
@@ -18,4 +20,38 @@ test "a wide, endless game is stopped once it has offered max_positions position
   }) fails Refusal { problem: :too_many_positions, .. }
 
   expect offered == 1000
+}
+
+fn successors(tree: Tree) -> List<Tree> {
+  match tree {
+    :pay(_) => []
+    :draw(branches) => branches.filter(branch => branch.0 > 0.0).map(branch => branch.1)
+    :ask(_, _, branches) => branches.map(branch => branch.1)
+  }
+}
+
+fn positions(tree: Tree) -> Int { 1 + successors(tree).sum(next => positions(next)) }
+
+test "the rules aren't asked again once they have named more than max_positions" (
+  seed: u32,
+  limit: u8,
+) {
+  var named = 1
+  _ = Game.new(random_game(seed), max_positions: limit, rules: tree => {
+    expect named <= limit
+    named += successors(tree).size
+    turn(tree)
+  }) catch refusal {
+    expect refusal.problem == :too_many_positions and named > limit
+  }
+}
+
+test "a game fits a limit of just its own size" (seed: u32) {
+  tree = random_game(seed)
+  size = positions(tree)
+  expect Game.new(tree, turn, max_positions: size) succeeds
+  expect Game.new(tree, turn, max_positions: size - 1) fails Refusal {
+    problem: :too_many_positions,
+    ..,
+  }
 }
