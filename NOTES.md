@@ -19,7 +19,7 @@
 - An outcome of weight 0 isn't explored, so nothing after it is checked or gets a strategy.
 - An outcome's index in a refusal's path is its place in the caller's list, counting those of weight 0.
 - Only the first problem that a depth-first walk meets is reported. A failure of the caller's rules is passed on as it is.
-- `max_positions` counts every position, endings included, once for each path to it. There's no limit by default.
+- `max_positions` counts every position, endings included, once for each path to it. A position counts as soon as the rules name it, so a game may be refused for its size before the walk gets to another fault. There's no limit by default.
 - One iteration updates the first player and then the second. Iteration t counts t times in the average.
 - An average strategy is even before any iteration, and in a situation that the player's own play has never led to.
 - A best response picks one action for each view, and the first of those that tie. All actions tie at a view that the other strategy never leads to.

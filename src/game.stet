@@ -110,7 +110,9 @@ pub fn Game.new<State: Owned, E>(
     proof recorded_visits_agree(explorer.sides, walk.visits)
     prove path == place.trail.path
     explored += 1
-    if max_positions is some(limit) and explored > limit {
+
+    // Those that are waiting count too, or a wide game would fill memory with them first.
+    if max_positions is some(limit) and explored + explorer.unexplored.size > limit {
       fail Refusal { problem: :too_many_positions, path }
     }
 

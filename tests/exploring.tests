@@ -61,7 +61,18 @@ fn conflict_at(stop: Stop, player: Player, view: Str, names: [Text], earlier: [S
 fn first_refusal(tree: Tree, max_positions: Size) -> Refusal? {
   stops = depth_first(Stop { tree })
   for at, stop in stops {
-    problem = if at == max_positions { :too_many_positions } else { problem_at(stop, stops[..at]) }
+    // The walk knows of each earlier position, and of those that branch off the way to this one.
+    known = at + stops[at..].count(later => {
+      parent = later.path.first_items(max(later.path.size - 1, 0))
+      later.path.is_empty() or (parent.size < stop.path.size and stop.path[..parent.size] == parent)
+    })
+
+    problem = if known > max_positions {
+      :too_many_positions
+    } else {
+      problem_at(stop, stops[..at])
+    }
+
     if problem is some(found) { return Refusal { problem: found, path: stop.path } }
   }
 
