@@ -86,6 +86,15 @@ test "max_positions stops an endless game, and lets one of that size through" {
   expect Game.new(pennies(1.0), turn, max_positions: 7).views(:first) == ["hide"]
 }
 
+test "a bad payoff, bad weights and too many positions each have their own message" {
+  expect complaint(coin(:pay(0.0), :pay(-2e270)))
+    == "after outcome 1: the payoff -2e+270 isn't within 1e+270 of 0"
+  expect complaint(:draw([]))
+    == "at the start: chance needs finite weights, none below 0 and one above 0"
+  expect Game.new(pennies(1.0), turn, max_positions: 6) fails refusal
+    and "{refusal}" == "the game has more positions than max_positions allows"
+}
+
 data Broken {}
 
 fn broken_rules(_state: Int) -> Turn<Int> { fail Broken {} }
