@@ -1,7 +1,10 @@
 # Notes
 
 ## Open questions about the spec
-- **May a player forget?** The spec refuses only look-alike situations that offer different actions. But if they follow different earlier views or actions of the same player, regret minimization needn't converge, and no quick way to find a best response is known. Such a game is refused too, since its gap could be wrong.
+- **May a player forget?** The spec refuses only look-alike situations that offer different actions. But if they follow different earlier views or actions of the same player, regret minimization needn't converge, and no quick way to find a best response is known. Such a game is refused too, since its gap could be wrong. That includes a game with no secrets whose view is just the board, if a player can reach one board in two ways, as in Nim.
+- **Should a huge penalty be allowed to stall the solver?** Rule 6 below fails for one. Add a third action that loses P to a 2 by 2 game with stakes of 1 to 3. A gap under 0.01 takes over 10,000 iterations at P = 1e6. At 1e9 the gap is still 1.9 after 10 million, and at 1e18 rounding stops it at 2 for good. The gap says so truthfully. That's how CFR+ behaves. Discounting old regrets would help, but would change every game's results.
+- **Should there be a limit on a play's length?** `max_positions` counts positions and not their size. An endless game of "go on or stop", with its history in each view, takes 1.6 GB to reach a limit of 80,000, and four times that for twice the limit. A `max_depth` option would stop it early. Today the caller's rules have to.
+- **Should a strategy play well where its own play never leads?** It's even there, so it may pick a loss of 200 as often as a loss of 1. That costs nothing while its player follows it, and the gap doesn't show it. The alternative is to use the solver's current strategy at such views.
 - **Does "several batches" reach across processes?** It's read as several calls on one solver. A solver can be copied, but there's no format to save it in.
 
 ## Rules that must always hold
@@ -22,4 +25,4 @@
 - `max_positions` counts every position, endings included, once for each path to it. A position counts as soon as the rules name it, so a game may be refused for its size before the walk gets to another fault. There's no limit by default.
 - One iteration updates the first player and then the second. Iteration t counts t times in the average.
 - An average strategy is even before any iteration, and in a situation that the player's own play has never led to.
-- A best response picks one action for each view, and the first of those that tie. All actions tie at a view that the other strategy never leads to.
+- A best response picks one action for each view, and the first of those that tie after rounding. All actions tie at a view that the other strategy never leads to.

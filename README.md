@@ -70,8 +70,10 @@ the same time, let one player go first and leave that action out of the other's 
 - a chance event has a weight that's negative or not finite, or none above 0;
 - a payoff isn't a number within ±1e270.
 
-Every play has to end. If your rules might go on forever, pass `max_positions`, or `Game.new` runs
-until memory is full.
+Every play has to end, or `Game.new` runs until memory is full. Pass `max_positions` to have it refuse
+a game that has more positions than that. It doesn't limit their size: views that list the whole
+history can fill gigabytes within 100,000 positions of one endless play. So if a play might never
+end, also have your rules `fail` once it's longer than you expect.
 
 ## Solving it
 | Call | What it does |
@@ -88,6 +90,11 @@ A `Report` has the average strategies (`first`, `second`), what the first player
 (`value`), and the best responses (`against_first`, `against_second`). Its `gap` is the sum of what
 those two responses win, which is 0 at an exact balance. Neither strategy can be made to do worse
 than a balanced one by more than the gap. Some papers call half of it the exploitability.
+
+- **Look at the gap before you trust a strategy.** One payoff that dwarfs the others slows the solver
+  in proportion, and can stall it. So leave a forbidden action out, and don't give it a huge penalty.
+- **An average strategy is even at a view that its own play never leads to,** however bad some
+  actions are there. So it's no guide after its player has strayed from it.
 
 Liar's dice with one die each has about 295,000 positions and 24,576 situations. It takes about 0.1 s
 to build and 1.3 ms for an iteration, and 300 iterations bring its gap to 0.002.
@@ -135,5 +142,6 @@ would panic, and not give wrong probabilities. Indexes and counts are checked as
 - That `Strategy.new` plays each action in proportion to its weight, and when it fails.
 - That a refusal's message is right, and that a failure of your rules is passed on.
 
-The arithmetic is in F64, so values carry rounding errors, and a gap of 0 may come out just below it.
+The arithmetic is in F64, so values and gaps are good to about 15 digits of the largest payoff at best,
+and a gap of 0 may come out below 0. With payoffs near 1e15, a gap can be off by 0.1 or more.
 A probability under about 1e-323 rounds to 0. What follows it is still checked, but pays nothing.

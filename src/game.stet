@@ -34,7 +34,8 @@ type Explorer<State: Owned> {
 }
 
 // Builds a game by calling `rules` on `start` and on every position that can follow it. Every play
-// has to end. If the rules may not, set max_positions, or this runs until memory is full.
+// has to end, or this runs until memory is full. max_positions limits how many positions there are,
+// but not how large their states and views grow.
 pub fn Game.new<State: Owned, E>(
   take start: State,
   rules: fn(State) -> Turn<State> fails E,
