@@ -100,17 +100,19 @@ Liar's dice with one die each has about 295,000 positions and 24,576 situations.
 to build and 1.3 ms for an iteration, and 300 iterations bring its gap to 0.002.
 
 ## What's proved, and what's tested
-The proofs cover calls that return, and don't show that a call ends or never panics. Those about your
-rules, or the weights that you give `Strategy.new`, take them to be a function with no effects.
-`Game.new` is proved for any rules whose states are Ints, and for this project's own games. Stet
-leaves other types of state to the program that uses them, though the code never looks inside one.
+The proofs cover calls that return, and don't show that a call ends or never panics. They take your
+rules, and the weights that you give `Strategy.new`, to be functions with no effects. `Game.new` is
+proved for any rules that can't fail and whose states are Ints, and for this project's own games.
+For other rules it's only tested, and importing the package doesn't prove it. The same code runs for
+them all, and it never looks inside a state.
 
 **Proved of a game** (src/walk.stet has the definitions):
 - A game that's accepted has none of the faults listed above, at any position that a play can reach,
   however unlikely it is.
-- A refusal is for the first fault that a depth-first walk meets, or for `max_positions`, and its
-  path leads there. For a bad decision it names the player and the view, but which conflict it names
-  is only tested.
+- A refusal is for the first fault that a depth-first walk meets, and its path leads there. For a bad
+  decision it names the player and the view, but which conflict it names is only tested.
+- A game with more than `max_positions` positions is refused, as soon as the rules have named that
+  many and one more. No smaller game is refused for its size.
 - A game has each view of that walk, whole, with just its actions, and no other view. Views and
   actions are listed in the order that they were found.
 - Its table of payoffs has every play, multiplied by the probability of its chance events.
@@ -118,15 +120,15 @@ leaves other types of state to the program that uses them, though the code never
 **Proved of strategies and reports:**
 - Look-alike situations share one mix, which has just the actions offered there. Any other action
   has a probability of 0.
-- In every strategy, each view's probabilities are between 0 and 1, and add up to 1 within 2e-15 for
-  each action. `mix`, `mixes` and `probability` give the same numbers.
+- In every strategy, each view's probabilities are between 0 and 1, and add up to 1, give or take
+  2e-15 times the number of actions. `mix`, `mixes` and `probability` give the same numbers.
 - Any series of batches leaves a solver exactly as one run of the same length does, bit for bit.
 - No regret is below 0. The sums behind an average are finite and at least 0, and the average is in
   proportion to them.
-- A report has the solver's averages and a best response to each. Its value is worked out from those
-  averages, and its gap is the sum of the responses' values.
-- A best response picks one action for each view, and no other way to pick them is worth more, given
-  what each move gains against the strategy, unless a sum is NaN. Working out those gains is only
+- A report has the solver's averages and a best response to each, and its gap is the sum of the
+  responses' values. Its `value` comes from those averages, by a calculation that's only tested.
+- Given what each action gains against a strategy, the best response picks one action for each view,
+  and no other way to pick them is worth more, unless a sum is NaN. Working out those gains is only
   tested.
 
 **Checked on every iteration:** that the regrets and their totals are finite. The limit on payoffs is
