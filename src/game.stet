@@ -8,9 +8,10 @@ import ./refusal { BadDecision, Problem, Refusal, Step, max_payoff }
 import ./rules { Decision, Outcome, Player, Turn }
 import ./side { Move, Side, no_move }
 import ./walk {
-  Offer, Place, Trail, Visit, Walk, allows, always_had_room, are_faultless, branches, clashes,
-  describes, first_offers, gives, has_room, is_depth_first, is_due, is_play, is_well_formed, lists,
-  lists_all, offer_at, records, records_all, total_payoff, visits_every_play, waiting,
+  Offer, Place, Play, Trail, Visit, Walk, allows, always_had_room, are_faultless, are_within,
+  branches, clashes, describes, first_offers, gives, has_room, is_depth_first, is_due, is_play,
+  is_well_formed, lists, lists_all, no_play_is_longer, offer_at, records, records_all, total_payoff,
+  visits_every_play, waiting,
 }
 import ./weights
 
@@ -33,14 +34,17 @@ type Explorer<State: Owned> {
   unexplored: List<Position<State>>,
 }
 
-// Builds a game by calling `rules` on `start` and on every position that can follow it. Every play
-// has to end, or this runs until memory is full. max_positions limits how many positions there are,
-// but not how large their states and views grow.
+// Builds a game by calling `rules` on `start` and on every position that can follow it.
+// max_positions limits how many positions there are, and max_depth how many actions and outcomes
+// one play has. Neither limits the size of a state or a view.
 pub fn Game.new<State: Owned, E>(
   take start: State,
   rules: fn(State) -> Turn<State> fails E,
   max_positions: Size? = none,
+  max_depth: Int = 1000,
 ) -> Game fails Refusal | E {
+  require max_depth >= 0
+
   // The walk reached its end with no fault, and the game has just its decisions and payoffs.
   claim if succeeds {
     any walk: Walk<State> {
@@ -63,21 +67,40 @@ pub fn Game.new<State: Owned, E>(
     }
   }
 
+  // A game is accepted only if every play is short enough, and is too deep only if one isn't. A
+  // play has one more state than it has steps.
+  claim if succeeds {
+    every play: List<State> {
+      if is_play(start, rules, play) { play.size - 1 <= max_depth }
+    }
+  }
+
+  claim if fails Refusal { problem: :too_deep, .. } {
+    any play: Play<State> {
+      is_play(start, rules, play.states) and play.states.size - 1 > max_depth
+    }
+  }
+
   // A refusal is for the walk's first fault, and has the path to it. It comes as soon as the walk
-  // knows of too many positions, so the rules can't pile up more.
+  // knows of too many positions or gets too deep, so the rules can't pile up more.
   claim if fails Refusal { problem, path } {
     any walk: Walk<State> {
       walk.follows(start, rules)
         and are_faultless(walk.visits)
         and always_had_room(start, walk.visits, max_positions)
+        and are_within(walk.visits, max_depth)
         and waiting(start, walk.visits).last() is some(next)
         and path == next.trail.path
         and if problem is :too_many_positions {
           not has_room(start, walk.visits, max_positions)
+        } else if problem is :too_deep {
+          has_room(start, walk.visits, max_positions) and path.size == max_depth + 1
         } else {
-          has_room(start, walk.visits, max_positions) and any turn: Turn<State> {
-            gives(rules, next.state, turn) and is_due(problem, turn, next.trail, walk.visits)
-          }
+          has_room(start, walk.visits, max_positions)
+            and path.size <= max_depth
+            and any turn: Turn<State> {
+              gives(rules, next.state, turn) and is_due(problem, turn, next.trail, walk.visits)
+            }
         }
     }
   }
@@ -96,6 +119,8 @@ pub fn Game.new<State: Owned, E>(
     invariant walk.follows(origin, rules)
     invariant explored == walk.visits.size and explored <= (max_positions else explored)
     invariant always_had_room(origin, walk.visits, max_positions)
+    invariant are_within(walk.visits, max_depth)
+    invariant every place in waiting(origin, walk.visits) { place.trail.path.size <= max_depth + 1 }
     invariant stand_for(explorer.unexplored, waiting(origin, walk.visits), explorer.sides)
     invariant branch_off(waiting(origin, walk.visits), path)
     invariant has_taken_in(explorer.sides, explorer.payoffs, walk.visits)
@@ -140,6 +165,7 @@ pub fn Game.new<State: Owned, E>(
 
   proof recorded_visits_agree(explorer.sides, walk.visits)
   proof has_every_play(explorer.sides, origin, rules, walk)
+  proof no_play_is_longer(origin, rules, walk, max_depth)
   endings = explorer.payoffs.map((moves, payoff) => Ending { moves, payoff })
   Game { sides: Frozen.of(take explorer.sides), endings: Frozen.of(endings) }
 }

@@ -11,7 +11,12 @@ pub type Step = action(Text) | outcome(Size)
 
 pub data BadDecision { player: Player, view: Text, conflict: Conflict }
 
-pub type Problem = bad_payoff(F64) | bad_weights | bad_decision(BadDecision) | too_many_positions
+pub type Problem =
+  | bad_payoff(F64)
+  | bad_weights
+  | bad_decision(BadDecision)
+  | too_many_positions
+  | too_deep
 
 // The path leads from the start of the game to the position that has the problem.
 pub data Refusal { problem: Problem, path: List<Step> }
@@ -28,6 +33,10 @@ Refusal is Shown {
         "{place}: the {player.name} player, who sees '{view}', {conflict_text(conflict)}"
       // The path of an endless game is long, and no one position is at fault.
       :too_many_positions => "the game has more positions than max_positions allows"
+      :too_deep => {
+        opening = steps.first_items(10).join(", ")
+        "a play has more steps than max_depth allows, starting with {opening}"
+      }
     }
   }
 }

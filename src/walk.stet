@@ -108,6 +108,11 @@ pub spec fn always_had_room<State: Owned>(
   always_had_room(start, earlier, limit) and has_room(start, earlier, limit)
 }
 
+// No visit was more than this many steps from the start.
+pub spec fn are_within<State: Owned>(visits: [Visit<State>], max_depth: Int) -> Bool {
+  every visit in visits { visit.trail.path.size <= max_depth }
+}
+
 pub spec data Walk<State: Owned> { visits: List<Visit<State>> }
 
 // These are the first visits of the walk from `start`. There's only one such list of each length.
@@ -223,7 +228,7 @@ pub spec fn describes<State: Owned>(problem: Problem, turn: Turn<State>) -> Bool
     :bad_weights => turn is :chance(_)
     :bad_decision(bad) =>
       turn is :decision(decision) and decision.player == bad.player and decision.view == bad.view
-    :too_many_positions => false
+    :too_many_positions | :too_deep => false
   }
 }
 
@@ -261,6 +266,9 @@ pub spec fn is_play<State: Owned, E>(
     }
   }
 }
+
+// A claim's `any` needs this to range over plays of every length.
+pub spec data Play<State: Owned> { states: List<State> }
 
 pub spec fn can_lead_to<State: Owned>(turn: Turn<State>, state: State) -> Bool {
   match turn {

@@ -58,7 +58,7 @@ fn conflict_at(stop: Stop, player: Player, view: Str, names: [Text], earlier: [S
   none
 }
 
-fn first_refusal(tree: Tree, max_positions: Size) -> Refusal? {
+fn first_refusal(tree: Tree, max_positions: Size, max_depth: Size) -> Refusal? {
   stops = depth_first(Stop { tree })
   for at, stop in stops {
     // The walk knows of each earlier position, and of those that branch off the way to this one.
@@ -69,6 +69,8 @@ fn first_refusal(tree: Tree, max_positions: Size) -> Refusal? {
 
     problem = if known > max_positions {
       :too_many_positions
+    } else if stop.path.size > max_depth {
+      :too_deep
     } else {
       problem_at(stop, stops[..at])
     }
@@ -106,10 +108,12 @@ test "a refusal has the first problem that a depth-first walk meets, and its pat
   for _ in 0..20 {
     tree = faulty_tree(edit rng, 3)
     limit = rng.below(100)
-    if first_refusal(tree, limit) is some(expected) {
-      expect Game.new(tree, turn, max_positions: limit) fails refusal and refusal == expected
-    } else {
-      expect Game.new(tree, turn, max_positions: limit) succeeds
+    for max_depth in 0..=3 {
+      if first_refusal(tree, limit, max_depth) is some(expected) {
+        expect Game.new(tree, turn, limit, max_depth) fails refusal and refusal == expected
+      } else {
+        expect Game.new(tree, turn, limit, max_depth) succeeds
+      }
     }
   }
 }

@@ -1,6 +1,6 @@
-// max_positions is there to stop a game before it fills memory.
+// max_positions and max_depth are there to stop a game before it fills memory.
 
-import hidden_strategies { Action, Decision, Game, Player, Refusal, Turn }
+import hidden_strategies { Action, Decision, Game, Player, Refusal, Turn, solve }
 import ../src/trees { Tree, turn }
 import ./random_games { random_game }
 
@@ -53,5 +53,25 @@ test "a game fits a limit of just its own size" (seed: u32) {
   expect Game.new(tree, turn, max_positions: size - 1) fails Refusal {
     problem: :too_many_positions,
     ..,
+  }
+}
+
+fn longest_play(tree: Tree) -> Int {
+  successors(tree).map(next => 1 + longest_play(next)).max() else 0
+}
+
+test "a game fits a max_depth of just its longest play, and any that fits gives one result" (
+  seed: u32,
+) {
+  tree = random_game(seed)
+  longest = longest_play(tree)
+  expected = solve(tree.game(), 3)
+  for max_depth in [longest, Int.max_value()] {
+    expect solve(Game.new(tree, turn, max_depth: max_depth), 3) == expected
+  }
+
+  for max_depth in 0..longest {
+    expect Game.new(tree, turn, max_depth: max_depth) fails Refusal { problem: :too_deep, path }
+      and path.size == max_depth + 1
   }
 }

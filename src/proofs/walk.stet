@@ -1,13 +1,17 @@
-// Why a walk that has ended has been everywhere that a play can go.
+// Why a walk that has ended has been everywhere that a play can go, in as many steps.
 
 part of walk
 
-spec fn is_visited<State: Owned>(visits: [Visit<State>], state: State) -> Bool {
-  any visit in visits { identical(visit.state, state) }
+spec fn is_visited<State: Owned>(visits: [Visit<State>], state: State, depth: Int) -> Bool {
+  any visit in visits {
+    identical(visit.state, state) and visit.trail.path.size == depth
+  }
 }
 
-spec fn is_among<State: Owned>(places: [Place<State>], state: State) -> Bool {
-  any place in places { identical(place.state, state) }
+spec fn is_among<State: Owned>(places: [Place<State>], state: State, depth: Int) -> Bool {
+  any place in places {
+    identical(place.state, state) and place.trail.path.size == depth
+  }
 }
 
 pub proof fn visits_every_play<State: Owned, E>(
@@ -18,23 +22,30 @@ pub proof fn visits_every_play<State: Owned, E>(
 ) {
   require walk.follows(start, rules), waiting(start, walk.visits).is_empty()
   require is_play(start, rules, states)
-  claim any visit in walk.visits { identical(visit.state, states[states.size - 1]) }
+  claim is_visited(walk.visits, states[states.size - 1], states.size - 1)
 
   last = states.size - 1
-  nothing_is_dropped(start, walk.visits, states[last])
+  nothing_is_dropped(start, walk.visits, states[last], last)
   if last > 0 { visits_every_play(start, rules, walk, states[..last]) }
 }
 
 // The start, and whatever a visit can lead to, has been visited or is waiting.
-proof fn nothing_is_dropped<State: Owned>(start: State, visits: [Visit<State>], state: State) {
+proof fn nothing_is_dropped<State: Owned>(
+  start: State,
+  visits: [Visit<State>],
+  state: State,
+  depth: Int,
+) {
   require is_depth_first(start, visits)
-  claim if identical(state, start) or any visit in visits { can_lead_to(visit.turn, state) } {
-    is_visited(visits, state) or is_among(waiting(start, visits), state)
+  claim if (identical(state, start) and depth == 0) or any visit in visits {
+    can_lead_to(visit.turn, state) and visit.trail.path.size == depth - 1
+  } {
+    is_visited(visits, state, depth) or is_among(waiting(start, visits), state, depth)
   }
 
   if visits.last() is some(visit) {
     earlier = visits[..visits.size - 1]
-    nothing_is_dropped(start, earlier, state)
+    nothing_is_dropped(start, earlier, state, depth)
     has_every_branch(visit.turn, visit.trail, 0, state)
   }
 }
@@ -44,8 +55,23 @@ proof fn has_every_branch<State: Owned>(turn: Turn<State>, trail: Trail, from: I
   claim if any index in from..branch_count(turn) {
     branch(turn, trail, index) is some(place) and identical(place.state, state)
   } {
-    is_among(branches(turn, trail, from), state)
+    is_among(branches(turn, trail, from), state, trail.path.size + 1)
   }
 
   if from < branch_count(turn) { has_every_branch(turn, trail, from + 1, state) }
+}
+
+pub proof fn no_play_is_longer<State: Owned, E>(
+  start: State,
+  rules: fn(State) -> Turn<State> fails E,
+  walk: Walk<State>,
+  max_depth: Int,
+) {
+  require walk.follows(start, rules), waiting(start, walk.visits).is_empty()
+  require are_within(walk.visits, max_depth)
+  claim every play: List<State> {
+    if is_play(start, rules, play) { play.size - 1 <= max_depth }
+  } by {
+    if is_play(start, rules, play) { visits_every_play(start, rules, walk, play) }
+  }
 }
