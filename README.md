@@ -70,10 +70,16 @@ the same time, let one player go first and leave that action out of the other's 
 - a chance event has a weight that's negative or not finite, or none above 0;
 - a payoff isn't a number within ±1e270.
 
-Every play has to end, or `Game.new` runs until memory is full. Pass `max_positions` to have it refuse
-a game that has more positions than that. It doesn't limit their size: views that list the whole
-history can fill gigabytes within 100,000 positions of one endless play. So if a play might never
-end, also have your rules `fail` once it's longer than you expect.
+It also refuses a game that passes one of its two limits.
+
+| Limit | Default | What it counts | Problem |
+|-|-|-|-|
+| `max_depth` | 1,000 | The steps of one play. Each action and each chance outcome is a step. | `:too_deep` |
+| `max_positions` | None | The positions of the whole game. | `:too_many_positions` |
+
+So a play that never ends is refused, and the message shows how it starts. If your plays really are
+longer, give a larger number, as in `Game.new(start, rules, max_depth: 200_000)`. Neither limit bounds
+the size of one state or view, so large ones can still fill memory.
 
 ## Solving it
 | Call | What it does |
@@ -112,7 +118,9 @@ them all, and it never looks inside a state.
 - A refusal is for the first fault that a depth-first walk meets, and its path leads there. For a bad
   decision it names the player and the view, but which conflict it names is only tested.
 - A game with more than `max_positions` positions is refused, as soon as the rules have named that
-  many and one more. No smaller game is refused for its size.
+  many and one more. No smaller game is refused with `:too_many_positions`.
+- A game is accepted only if no play has more than `max_depth` steps, and is refused with `:too_deep`
+  only if one has. That refusal's path has `max_depth` + 1 steps.
 - A game has each view of that walk, whole, with just its actions, and no other view. Views and
   actions are listed in the order that they were found.
 - Its table of payoffs has every play, multiplied by the probability of its chance events.
@@ -143,6 +151,7 @@ would panic, and not give wrong probabilities. Indexes and counts are checked as
   their known values.
 - That `Strategy.new` plays each action in proportion to its weight, and when it fails.
 - That a refusal's message is right, and that a failure of your rules is passed on.
+- That `max_depth` is 1,000 by default, and that your rules aren't asked about a deeper position.
 
 The arithmetic is in F64, so values and gaps are good to about 15 digits of the largest payoff at best,
 and a gap of 0 may come out below 0. With payoffs near 1e15, a gap can be off by 0.1 or more.

@@ -8,10 +8,10 @@ import ./refusal { BadDecision, Problem, Refusal, Step, max_payoff }
 import ./rules { Decision, Outcome, Player, Turn }
 import ./side { Move, Side, no_move }
 import ./walk {
-  Offer, Place, Play, Trail, Visit, Walk, allows, always_had_room, are_faultless, are_within,
-  branches, clashes, describes, first_offers, gives, has_room, is_depth_first, is_due, is_play,
-  is_well_formed, lists, lists_all, no_play_is_longer, offer_at, records, records_all, total_payoff,
-  visits_every_play, waiting,
+  Offer, Place, Play, Trail, Visit, Walk, a_play_leads_to, allows, always_had_room, are_faultless,
+  are_within, branches, clashes, describes, first_offers, gives, has_room, is_depth_first, is_due,
+  is_play, is_well_formed, lists, lists_all, no_play_is_longer, offer_at, records, records_all,
+  total_payoff, visits_every_play, waiting,
 }
 import ./weights
 
@@ -140,6 +140,11 @@ pub fn Game.new<State: Owned, E>(
     // Those that are waiting count too, or a wide game would fill memory with them first.
     if max_positions is some(limit) and explored + explorer.unexplored.size > limit {
       fail Refusal { problem: :too_many_positions, path }
+    }
+
+    if path.size > max_depth {
+      proof a_play_leads_to(origin, rules, walk, place)
+      fail Refusal { problem: :too_deep, path }
     }
 
     turn = rules(position.state)

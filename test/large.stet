@@ -66,7 +66,7 @@ fn timed(name: Str, build: fn() -> Game fails Refusal) -> Report {
 
 fn main() -> u8 {
   dice = timed("liar's dice", () => Game.new(Dice { faces: 6 }, liars_dice))
-  deep = timed("corridor", () => Game.new(0, corridor))
+  deep = timed("corridor", () => Game.new(0, corridor, max_depth: length))
   wide = timed("market", () => Game.new(0, market))
 
   checks = [

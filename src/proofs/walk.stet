@@ -1,4 +1,5 @@
-// Why a walk that has ended has been everywhere that a play can go, in as many steps.
+// Why a walk that has ended has been everywhere that a play can go, and why a walk goes nowhere
+// else. A place's path has as many steps as the play that leads to it.
 
 part of walk
 
@@ -74,4 +75,52 @@ pub proof fn no_play_is_longer<State: Owned, E>(
   } by {
     if is_play(start, rules, play) { visits_every_play(start, rules, walk, play) }
   }
+}
+
+pub spec fn Play.ends_at(self, place: Place<State>) -> Bool {
+  @states.size == place.trail.path.size + 1 and identical(@states[@states.size - 1], place.state)
+}
+
+pub proof fn a_play_leads_to<State: Owned, E>(
+  start: State,
+  rules: fn(State) -> Turn<State> fails E,
+  walk: Walk<State>,
+  place: Place<State>,
+) {
+  require walk.follows(start, rules), every visit in walk.visits { is_well_formed(visit.turn) }
+  require any other in waiting(start, walk.visits) { identical(other, place) }
+  decreases walk.visits.size
+  claim any play: Play<State> { is_play(start, rules, play.states) and play.ends_at(place) }
+
+  if walk.visits.last() is some(visit) {
+    earlier = Walk { visits: walk.visits[..walk.visits.size - 1] }
+    if any other in branches(visit.turn, visit.trail, 0) { identical(other, place) } {
+      parent = Place { state: visit.state, trail: visit.trail }
+      a_play_leads_to(start, rules, earlier, parent)
+      branches_can_happen(visit.turn, visit.trail, 0)
+      prove every play: Play<State> {
+        if is_play(start, rules, play.states) and play.ends_at(parent) {
+          any longer: Play<State> {
+            is_play(start, rules, longer.states) and longer.ends_at(place)
+          }
+        }
+      } by {
+        longer = Play { states: play.states + [place.state] }
+        prove is_play(start, rules, longer.states) and longer.ends_at(place)
+      }
+    } else {
+      a_play_leads_to(start, rules, earlier, place)
+    }
+  } else {
+    only = Play { states: [start] }
+    prove is_play(start, rules, only.states) and only.ends_at(place)
+  }
+}
+
+proof fn branches_can_happen<State: Owned>(turn: Turn<State>, trail: Trail, from: Int) {
+  require is_well_formed(turn)
+  decreases branch_count(turn) - from
+  claim every place in branches(turn, trail, from) { can_lead_to(turn, place.state) }
+
+  if from < branch_count(turn) { branches_can_happen(turn, trail, from + 1) }
 }
