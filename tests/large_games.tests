@@ -1,0 +1,38 @@
+// Every play's payoff counts in a report, however large the game is.
+
+import hidden_strategies { Action, Decision, Game, Turn, solve }
+
+const size = 520
+
+type Grid = start | row(Int) | cell(Int)
+
+// The first player picks a row, and the second, who doesn't see it, a column. Only the last row
+// pays, so the plays that matter are the last 520 of 270,400.
+fn grid(state: Grid) -> Turn<Grid> {
+  match state {
+    :start => :decision(Decision {
+      player: :first,
+      view: "rows",
+      actions: List.filled_by(size, row => Action { name: "row {row + 1}", next: :row(row) }),
+    })
+    :row(row) => :decision(Decision {
+      player: :second,
+      view: "columns",
+      actions: List.filled_by(size, column => Action {
+        name: "column {column + 1}",
+        next: :cell(row),
+      }),
+    })
+    :cell(row) => :payoff(if row == size - 1 { 1.0 } else { 0.0 })
+  }
+}
+
+test "the last plays of a large game count in its value and its gap, and are learned from" {
+  game = Game.new(Grid.start, grid)
+  report = solve(game, 0)
+  expect report.value.is_near(1.0 / 520.0, 1e-12)
+  expect report.against_second.strategy.probability("rows", "row 520") == 1.0
+  expect report.against_second.value.is_near(1.0, 1e-12)
+  expect report.gap.is_near(519.0 / 520.0, 1e-12)
+  expect solve(game, 1).first.probability("rows", "row 520") == 1.0
+}
