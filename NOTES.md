@@ -15,6 +15,7 @@
 6. With enough iterations, the gap gets as small as I need.
 7. A game is accepted only if no play is longer than `max_depth`, and no game within both limits is refused for its size.
 8. The limits change nothing for a game within them: it gets the same strategies, values and refusals whatever they are.
+9. Every play's payoff counts in a report, however large the game is.
 
 ## Other rules that a user would notice
 - The two players' views are separate, so both may use the same text.

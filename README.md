@@ -134,18 +134,23 @@ them all, and it never looks inside a state.
 - No regret is below 0. The sums behind an average are finite and at least 0, and the average is in
   proportion to them.
 - A report has the solver's averages and a best response to each, and its gap is the sum of the
-  responses' values. Its `value` comes from those averages, by a calculation that's only tested.
-- Given what each action gains against a strategy, the best response picks one action for each view,
-  and no other way to pick them is worth more, unless a sum is NaN. Working out those gains is only
-  tested.
+  responses' values.
+- Every play's payoff counts, however large the game is. What an action gains is the sum over all the
+  plays where it's the player's last. Each is multiplied by the probability of the opponent's actions
+  in that play, which is the product of them all.
+- A report's `value` is what `math.dot` returns for all of the first player's gains and the
+  probabilities of making those moves. That library function is taken on trust.
+- From those gains, the best response picks one action for each view, and no other way to pick them is
+  worth more, unless a sum is NaN.
 
 **Checked on every iteration:** that the regrets and their totals are finite. The limit on payoffs is
 there to keep them so, but the prover can't follow numbers that large. If one overflowed, the call
 would panic, and not give wrong probabilities. Indexes and counts are checked as the code runs too.
 
 **Only tested:**
-- That gains, and so values and gaps, are right. Small random games are compared with trying every
-  plan, and rare outcomes and actions with calculations by hand.
+- That those sums come to what playing the game out would give, apart from rounding. Small random
+  games are compared with trying every plan. Rare outcomes and actions, and a game of 270,400 plays,
+  are compared with calculations by hand.
 - That an iteration is one of CFR+, by comparing the averages with a textbook version's.
 - That the gap shrinks, in runs of up to a million iterations. Kuhn poker and Leduc hold'em reach
   their known values.

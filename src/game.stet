@@ -313,14 +313,35 @@ pub fn Game.views(self, player: Player) -> List<Text> {
 internal fn Game.final_gains(self, player: Player, opponent_reach: [F64]) -> List<F64> {
   claim result.size == @side(player).move_count
 
+  // Every ending counts once, toward the player's last move in it.
+  claim every move, gain in result {
+    identical(gain, total_gain(@endings.value, player, move, opponent_reach))
+  }
+
   own = Int(player)
   other = Int(player.opponent())
   sign = if player is :first { 1.0 } else { -1.0 }
 
   var gains = List.filled(@side(player).move_count, 0.0)
-  for ending in @endings.value {
+  for at, ending in @endings.value {
+    invariant every move, gain in gains {
+      identical(gain, total_gain(@endings.value[..at], player, move, opponent_reach))
+    }
+
     gains[ending.moves[own]] += sign * ending.payoff * opponent_reach[ending.moves[other]]
   }
 
   gains
+}
+
+// Adds up what the player wins in each ending that has this move as their last.
+spec fn total_gain(endings: [Ending], player: Player, move: Int, opponent_reach: [F64]) -> F64 {
+  endings
+    .filter(ending => ending.moves[Int(player)] == move)
+    .sum(ending => ending.gain(player, opponent_reach))
+}
+
+spec fn Ending.gain(self, player: Player, opponent_reach: [F64]) -> F64 {
+  (sign, theirs) = if player is :first { (1.0, @moves[1]) } else { (-1.0, @moves[0]) }
+  sign * @payoff * (opponent_reach.get(theirs) else 0.0)
 }

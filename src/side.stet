@@ -132,16 +132,33 @@ fn distinct(actions: [Text]) -> Set<Text> fails Conflict {
 // Takes each move's probability in its own situation. Returns the probability that the player makes
 // that move and all of theirs before it, if chance and the opponent allow.
 pub fn Side.reach(self, probabilities: [F64]) -> List<F64> {
-  claim result.size == @move_count
+  claim @is_reach(result, probabilities)
   claim if weights.are_probabilities(probabilities) { weights.are_probabilities(result) }
 
   var reach = List.filled(@move_count, 1.0)
-  for _, situation in @situations {
+  for index in 0..@situations.size {
+    invariant reach[no_move] == 1.0
+    invariant every i in 0..index { @situations.value_at(i).multiplies(reach, probabilities) }
+
+    situation = @situations.value_at(index)
     before = reach[situation.previous]
     for move in situation.first..situation.end() { reach[move] = before * probabilities[move] }
   }
 
   reach
+}
+
+// A move is reached as often as the move before it, times its own probability.
+pub spec fn Side.is_reach(self, reach: [F64], probabilities: [F64]) -> Bool {
+  reach.size == @move_count
+    and reach[no_move] == 1.0
+    and every i in 0..@situations.size { @situations.value_at(i).multiplies(reach, probabilities) }
+}
+
+spec fn Situation.multiplies(self, reach: [F64], probabilities: [F64]) -> Bool {
+  @previous < @end() <= min(reach.size, probabilities.size) and every move in @first..@end() {
+    identical(reach[move], reach[@previous] * probabilities[move])
+  }
 }
 
 // Takes a weight for each move, and returns its share of the weight in its situation.

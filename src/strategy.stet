@@ -185,10 +185,21 @@ fn position_of_best(values: [F64]) -> Size {
 internal fn Strategy.value_against(self, other: Strategy) -> F64 {
   require other.player != @player
 
+  // No move is left out of the sum.
+  claim any math.dot<F64>(gains, reach) returned total {
+    identical(gains, @game.final_gains(@player, other.reach()))
+      and identical(reach, @reach())
+      and identical(total, result)
+  }
+
   math.dot(@game.final_gains(@player, other.reach()), @reach())
 }
 
-fn Strategy.reach(self) -> List<F64> { @game.side(@player).reach(@probabilities) }
+fn Strategy.reach(self) -> List<F64> {
+  claim @game.side(@player).is_reach(result, @probabilities)
+
+  @game.side(@player).reach(@probabilities)
+}
 
 // Plays each move in proportion to its weight.
 internal fn from_move_weights(game: Game, player: Player, move_weights: [F64]) -> Strategy {
