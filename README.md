@@ -63,6 +63,10 @@ A player's positions look alike when their views are equal. So a view has to hol
 knows, including what they saw and did before, and none of the secrets. For moves that are made at
 the same time, let one player go first and leave that action out of the other's view.
 
+A game in which a player forgets is refused, even one with no secrets. In Nim, say, the pile alone
+won't do as a view, since a player can reach one pile in two ways. To write such a game, put the
+player's earlier views and actions in the view, as in `"3 left, after 7: take 1, 5: take 1"`.
+
 `Game.new` fails with a `Refusal`, which has the problem and the path to it, if:
 - look-alike situations offer different actions (their order doesn't matter);
 - they follow different moves of the same player, who must then have forgotten something;
@@ -85,7 +89,7 @@ the size of one state or view, so large ones can still fill memory.
 | Call | What it does |
 |-|-|
 | `solve(game, n)` | Runs `n` iterations, and returns a `Report`. |
-| `Solver.new(game)`, `run(n)`, `report()` | The same in batches, so that you can stop once the gap is small enough. |
+| `Solver.new(game)`, `run(n)`, `report()` | The same in batches, which are calls on one solver, so that you can stop once the gap is small enough. |
 | `solver.average(player)` | Returns just one player's average strategy. |
 | `strategy.views()`, `mix(view)`, `probability(view, action)` | Read a strategy. A view that the player never has gives none. |
 | `strategy.mixes()` | Returns the whole strategy as a Map, to print, save or compare. |

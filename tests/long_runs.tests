@@ -1,7 +1,7 @@
 // Most tests stop after a few iterations. These go on for as long as a patient caller does.
 
 import hidden_strategies { Solver, solve }
-import ../src/trees { pennies }
+import ../src/trees { Tree, pennies }
 import ./plain { most_winnings, train, winnings }
 
 // The gap after each number of iterations, from a separate CFR+ in Python.
@@ -36,4 +36,17 @@ test "after a long run, the averages are still those of CFR+ on the game's tree"
     and share.is_near(expected[0]["hide"]["heads"], 1e-9)
   expect report.second.probability("guess", "heads") is some(share)
     and share.is_near(expected[1]["guess"]["heads"], 1e-9)
+}
+
+// The solver soon drops the action, but may then stall on the small stakes, which span 4.
+test "with a huge penalty, the gap is that of CFR+, and shrinks as a share of the penalty" {
+  penalty = each(1e6, 1e9, 1e18)
+  :ask(player, view, branches) = pennies(3.0) else panic("pennies starts with a decision")
+  tree = Tree.ask(player, view, branches + [("cheat", Tree.pay(-penalty))])
+  expect (solve(tree.game(), 0).gap / penalty).is_near(1.0 / 3.0, 1e-5)
+
+  [first, second] = train(tree, 100_000)
+  expected = most_winnings(tree, :second, first) + most_winnings(tree, :first, second)
+  gap = solve(tree.game(), 100_000).gap
+  expect gap.is_near(expected, 1e-9) and gap <= 4.0
 }
