@@ -92,5 +92,7 @@ proof fn sum_is_no_larger(a: F64, b: F64, c: F64, d: F64) {
 
   // The prover follows one side of a sum at a time.
   prove not a + b > c + b
+
+  // Then the other side.
   prove not c + b > c + d
 }
