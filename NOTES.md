@@ -13,6 +13,9 @@ None.
 7. A game is accepted only if no play is longer than `max_depth`, and no game within both limits is refused for its size.
 8. The limits change nothing for a game within them: it gets the same strategies, values and refusals whatever they are.
 9. Every play's payoff counts in a report, however large the game is.
+10. In a matchup, a player's leaks add up to what they'd gain by switching to the best response, apart from rounding. So for a report's strategies, both players' leaks add up to the gap.
+11. No loss or leak is below 0, and no number in a matchup is NaN or infinite.
+12. No worth uses a secret that the player can't see.
 
 ## Other rules that a user would notice
 - A game in which a player forgets an earlier view or action is refused, even one with no secrets, since its gap could be wrong.
@@ -31,3 +34,5 @@ None.
 - One iteration updates the first player and then the second. Iteration t counts t times in the average.
 - An average strategy is even before any iteration, and in a situation that the player's own play has never led to, however bad some actions are there.
 - A best response picks one action for each view, and the first of those that tie after rounding. All actions tie at a view that the other strategy never leads to.
+- Leaks are ranked as they come out after rounding, so two that are equal on paper may come in either order.
+- Two games count as one if they have the same views and actions in the same order, each view after the same move, and exactly the same total probability and payoff after each pair of last moves, found in the same order. So rules that were rewritten may give a different game, if only by rounding.
