@@ -11,16 +11,25 @@ import ./walk {
   Offer, Place, Play, Trail, Visit, Walk, a_play_leads_to, allows, always_had_room, are_faultless,
   are_within, branches, clashes, describes, first_offers, gives, has_room, is_depth_first, is_due,
   is_play, is_well_formed, lists, lists_all, no_play_is_longer, offer_at, records, records_all,
-  total_payoff, visits_every_play, waiting,
+  total_chance, total_payoff, visits_every_play, waiting,
 }
 import ./weights
 
 // A game that has passed every check. Its copies share their memory.
-pub type Game { sides: Frozen<[Side; 2]>, endings: Frozen<List<Ending>> }
+pub type Game {
+  sides: Frozen<[Side; 2]>,
+  endings: Frozen<List<Ending>>,
+  // For each ending, the total probability of its plays' chance events. As a field of Ending, it
+  // would slow the solver, which doesn't need it.
+  chances: Frozen<List<F64>>,
+}
 
 // Stands for all the plays that end with this last move by each player. The payoff is the sum of
 // theirs, each multiplied by the probability of its chance events.
 data Ending { moves: [Move; 2], payoff: F64 }
+
+// What the plays of one ending add up to so far.
+data Total { payoff: F64 = 0.0, chance: F64 = 0.0 }
 
 // How a position was reached.
 data Route { moves: [Move; 2], probability: F64, length: Size }
@@ -29,7 +38,7 @@ data Position<State: Owned> { state: State, route: Route, last_step: Step? }
 
 type Explorer<State: Owned> {
   sides: [Side; 2],
-  payoffs: Map<[Move; 2], F64>,
+  totals: Map<[Move; 2], Total>,
   // A stack, on which a position's first successor ends up on top.
   unexplored: List<Position<State>>,
 }
@@ -110,7 +119,7 @@ pub fn Game.new<State: Owned, E>(
   route = Route { moves: [no_move; 2], probability: 1.0, length: 0 }
   var explorer = Explorer<State> {
     sides: [Side.new(), Side.new()],
-    payoffs: Map(),
+    totals: Map(),
     unexplored: [Position { state: start, route, last_step: none }],
   }
 
@@ -123,7 +132,7 @@ pub fn Game.new<State: Owned, E>(
     invariant every place in waiting(origin, walk.visits) { place.trail.path.size <= max_depth + 1 }
     invariant stand_for(explorer.unexplored, waiting(origin, walk.visits), explorer.sides)
     invariant branch_off(waiting(origin, walk.visits), path)
-    invariant has_taken_in(explorer.sides, explorer.payoffs, walk.visits)
+    invariant has_taken_in(explorer.sides, explorer.totals, walk.visits)
 
     spec places = waiting(origin, walk.visits)
     spec place = places[places.size - 1]
@@ -171,20 +180,27 @@ pub fn Game.new<State: Owned, E>(
   proof recorded_visits_agree(explorer.sides, walk.visits)
   proof has_every_play(explorer.sides, origin, rules, walk)
   proof no_play_is_longer(origin, rules, walk, max_depth)
-  endings = explorer.payoffs.map((moves, payoff) => Ending { moves, payoff })
-  Game { sides: Frozen.of(take explorer.sides), endings: Frozen.of(endings) }
+  endings = explorer.totals.map((moves, total) => Ending { moves, payoff: total.payoff })
+  chances = explorer.totals.map((_, total) => total.chance)
+  Game {
+    sides: Frozen.of(take explorer.sides),
+    endings: Frozen.of(endings),
+    chances: Frozen.of(chances),
+  }
 }
 
 // The game has each decision of these visits and no other, in their order. It has one ending for
-// each pair of last moves that a play has, with the total of those plays.
+// each pair of last moves that a play has, with the totals of those plays.
 spec fn Game.is_built_from<State: Owned>(self, visits: [Visit<State>]) -> Bool {
   endings = @endings.value
   records_all(@sides.value, visits)
     and lists_all(@sides.value, visits)
     and endings.all_distinct(ending => ending.moves)
-    and (every ending in endings {
+    and @chances.value.size == endings.size
+    and (every at, ending in endings {
       total_payoff(visits, ending.moves, @sides.value) is some(total)
         and identical(total, ending.payoff)
+        and identical(total_chance(visits, ending.moves, @sides.value), @chances.value[at])
     })
     and every moves: [Move; 2] {
       total_payoff(visits, moves, @sides.value) is none
@@ -207,7 +223,7 @@ fn Explorer.add(edit self, take turn: Turn<State>, route: Route, trail: ProofOnl
       and (not is_well_formed(turn) or is_recorded_otherwise(old @sides, turn, trail))
   }
 
-  claim if succeeds { has_paid(old @payoffs, @payoffs, turn, route) }
+  claim if succeeds { has_paid(old @totals, @totals, turn, route) }
 
   match take turn {
     :payoff(payoff) => @add_payoff(payoff, route)
@@ -218,7 +234,9 @@ fn Explorer.add(edit self, take turn: Turn<State>, route: Route, trail: ProofOnl
 
 fn Explorer.add_payoff(edit self, payoff: F64, route: Route) fails Problem {
   if not payoff.abs() <= max_payoff { fail :bad_payoff(payoff) }
-  @payoffs.get_or_insert(route.moves, 0.0) += route.probability * payoff
+  edit total = @totals.get_or_insert(route.moves, Total {})
+  total.payoff += route.probability * payoff
+  total.chance += route.probability
 }
 
 fn Explorer.add_chance(
@@ -233,7 +251,7 @@ fn Explorer.add_chance(
   }
 
   claim if is_well_formed(turn) { succeeds } else { fails :bad_weights }
-  claim identical(@sides, old @sides) and identical(@payoffs, old @payoffs)
+  claim identical(@sides, old @sides) and identical(@totals, old @totals)
 
   spec all = outcomes
   shares = weights.shares(outcomes.map(outcome => outcome.weight)) else fail :bad_weights
@@ -270,7 +288,7 @@ fn Explorer.add_decision(
       and (not is_well_formed(turn) or is_recorded_otherwise(old @sides, turn, trail))
   }
 
-  claim identical(@payoffs, old @payoffs)
+  claim identical(@totals, old @totals)
 
   spec given = decision
   Decision { player, view, actions } = take decision
@@ -344,4 +362,33 @@ spec fn total_gain(endings: [Ending], player: Player, move: Int, opponent_reach:
 spec fn Ending.gain(self, player: Player, opponent_reach: [F64]) -> F64 {
   (sign, theirs) = if player is :first { (1.0, @moves[1]) } else { (-1.0, @moves[0]) }
   sign * @payoff * (opponent_reach.get(theirs) else 0.0)
+}
+
+// Returns how likely chance and the opponent are to lead to each of the player's situations.
+//
+// Whatever the player does there, the play ends somewhere. So that's the total chance of the
+// endings that follow if they take their first action from then on. Counting where the plays end
+// takes no longer than final_gains, while there may be far more positions on the way.
+internal fn Game.arrivals(self, player: Player, opponent_reach: [F64]) -> List<F64> {
+  side = @side(player)
+  var chances = @final_chances(player, opponent_reach)
+  for index in reverse 0..side.situations.size {
+    situation = side.situations.value_at(index)
+    chances[situation.previous] += chances[situation.first]
+  }
+
+  side.situations.map((_, situation) => chances[situation.first])
+}
+
+// Like final_gains, for a game in which every play would pay the player 1.
+fn Game.final_chances(self, player: Player, opponent_reach: [F64]) -> List<F64> {
+  own = Int(player)
+  other = Int(player.opponent())
+
+  var chances = List.filled(@side(player).move_count, 0.0)
+  for at, ending in @endings.value {
+    chances[ending.moves[own]] += @chances.value[at] * opponent_reach[ending.moves[other]]
+  }
+
+  chances
 }

@@ -253,6 +253,21 @@ pub spec fn total_payoff<State: Owned>(
   }
 }
 
+// Adds up the probabilities of the same plays.
+pub spec fn total_chance<State: Owned>(
+  visits: [Visit<State>],
+  moves: [Move; 2],
+  sides: [Side; 2],
+) -> F64 {
+  visit = visits.last() else return 0.0
+  earlier = total_chance(visits[..visits.size - 1], moves, sides)
+  if visit.turn is :payoff(_) and visit.trail.has_moves(moves, sides) {
+    earlier + visit.trail.probability
+  } else {
+    earlier
+  }
+}
+
 // Each state follows from the one before, by an action or by an outcome that can happen. This says
 // which positions a game has without the walk, so that a mistake in that can't hide one.
 pub spec fn is_play<State: Owned, E>(

@@ -175,45 +175,56 @@ spec fn all_known<State: Owned>(sides: [Side; 2], visits: [Visit<State>]) -> Boo
   }
 }
 
-spec fn totals<State: Owned>(
+spec fn adds_up<State: Owned>(
   sides: [Side; 2],
-  payoffs: Map<[Move; 2], F64>,
+  totals: Map<[Move; 2], Total>,
   visits: [Visit<State>],
 ) -> Bool {
-  all_known(sides, visits) and every moves: [Move; 2] {
-    identical(payoffs.get(moves), total_payoff(visits, moves, sides))
-  }
+  all_known(sides, visits)
+    and every moves: [Move; 2] { is_total(totals.get(moves), visits, moves, sides) }
+}
+
+spec fn is_total<State: Owned>(
+  total: Total?,
+  visits: [Visit<State>],
+  moves: [Move; 2],
+  sides: [Side; 2],
+) -> Bool {
+  identical(total?.payoff, total_payoff(visits, moves, sides))
+    and identical(total?.chance else 0.0, total_chance(visits, moves, sides))
 }
 
 // Only a payoff changes the table, and only at its own moves.
 spec fn has_paid<State: Owned>(
-  before: Map<[Move; 2], F64>,
-  after: Map<[Move; 2], F64>,
+  before: Map<[Move; 2], Total>,
+  after: Map<[Move; 2], Total>,
   turn: Turn<State>,
   route: Route,
 ) -> Bool {
   :payoff(payoff) = turn else return identical(after, before)
+  earlier = before.get(route.moves) else Total {}
   after.get(route.moves) is some(total)
-    and identical(total, (before.get(route.moves) else 0.0) + route.probability * payoff)
+    and identical(total.payoff, earlier.payoff + route.probability * payoff)
+    and identical(total.chance, earlier.chance + route.probability)
     and every moves: [Move; 2] {
       moves == route.moves or identical(after.get(moves), before.get(moves))
     }
 }
 
-proof fn still_totals<State: Owned>(
+proof fn still_adds_up<State: Owned>(
   before: Explorer<State>,
   after: Explorer<State>,
   visits: [Visit<State>],
   visit: Visit<State>,
   route: Route,
 ) {
-  require totals(before.sides, before.payoffs, visits), route.follows(visit.trail, before.sides)
+  require adds_up(before.sides, before.totals, visits), route.follows(visit.trail, before.sides)
   require after.sides[0].keeps(before.sides[0]), after.sides[1].keeps(before.sides[1])
-  require has_paid(before.payoffs, after.payoffs, visit.turn, route)
-  claim totals(after.sides, after.payoffs, visits + [visit])
+  require has_paid(before.totals, after.totals, visit.turn, route)
+  claim adds_up(after.sides, after.totals, visits + [visit])
 
   prove every moves: [Move; 2] {
-    identical(after.payoffs.get(moves), total_payoff(visits + [visit], moves, after.sides))
+    is_total(after.totals.get(moves), visits + [visit], moves, after.sides)
   } by {
     new_moves_change_no_total(before.sides, after.sides, visits, moves)
   }
@@ -227,6 +238,7 @@ proof fn new_moves_change_no_total<State: Owned>(
 ) {
   require after[0].keeps(before[0]), after[1].keeps(before[1]), all_known(before, visits)
   claim identical(total_payoff(visits, moves, after), total_payoff(visits, moves, before))
+  claim identical(total_chance(visits, moves, after), total_chance(visits, moves, before))
 
   if visits.size > 0 {
     new_moves_change_no_total(before, after, visits[..visits.size - 1], moves)
@@ -235,13 +247,13 @@ proof fn new_moves_change_no_total<State: Owned>(
 
 spec fn has_taken_in<State: Owned>(
   sides: [Side; 2],
-  payoffs: Map<[Move; 2], F64>,
+  totals: Map<[Move; 2], Total>,
   visits: [Visit<State>],
 ) -> Bool {
   all_well_formed(visits)
     and records_all(sides, visits)
     and lists_all(sides, visits)
-    and totals(sides, payoffs, visits)
+    and adds_up(sides, totals, visits)
 }
 
 proof fn one_more_taken_in<State: Owned>(
@@ -251,19 +263,19 @@ proof fn one_more_taken_in<State: Owned>(
   visit: Visit<State>,
   route: Route,
 ) {
-  require has_taken_in(before.sides, before.payoffs, visits),
+  require has_taken_in(before.sides, before.totals, visits),
     route.follows(visit.trail, before.sides)
   require is_well_formed(visit.turn), records(after.sides, visit.turn, visit.trail)
   require have_met(before.sides, after.sides, visit.offer()),
-    has_paid(before.payoffs, after.payoffs, visit.turn, route)
-  claim has_taken_in(after.sides, after.payoffs, visits + [visit])
+    has_paid(before.totals, after.totals, visit.turn, route)
+  claim has_taken_in(after.sides, after.totals, visits + [visit])
 
   still_records_all(before.sides, after.sides, visits, visit)
 
   // Each side has its own list.
   still_lists(before.sides[0], after.sides[0], :first, visits, visit)
   still_lists(before.sides[1], after.sides[1], :second, visits, visit)
-  still_totals(before, after, visits, visit, route)
+  still_adds_up(before, after, visits, visit, route)
 }
 
 proof fn has_every_play<State: Owned, E>(
