@@ -4,6 +4,7 @@
 pub module
 
 import ./src/game
+import ./src/matchup
 import ./src/refusal
 import ./src/rules
 import ./src/side
@@ -24,6 +25,9 @@ pub type Report = solver.Report
 pub type Strategy = strategy.Strategy
 pub type BestResponse = strategy.BestResponse
 
+// Matching two strategies
+pub type Matchup = matchup.Matchup
+
 // Failures
 pub type Refusal = refusal.Refusal
 pub type Problem = refusal.Problem
@@ -31,6 +35,7 @@ pub type Step = refusal.Step
 pub type BadDecision = refusal.BadDecision
 pub type Conflict = side.Conflict
 pub type BadWeights = strategy.BadWeights
+pub type Mismatch = matchup.Mismatch
 
 // Solves a game in one run. To watch the gap and go on for longer, use a Solver.
 pub fn solve(game: Game, iterations: Size) -> Report {

@@ -318,6 +318,14 @@ fn Explorer.push(edit self, take state: State, route: Route, take step: Step) {
 
 internal fn Game.side(self, player: Player) -> read Side { @sides.value[Int(player)] }
 
+// Compares all that a game keeps, which doesn't include its limits.
+internal fn Game.is_same_as(self, other: Game) -> Bool {
+  @side(:first).is_same_as(other.side(:first))
+    and @side(:second).is_same_as(other.side(:second))
+    and @endings.value == other.endings.value
+    and @chances.value == other.chances.value
+}
+
 // Returns the view of each situation in which the player decides, in the order that they were
 // found.
 pub fn Game.views(self, player: Player) -> List<Text> {

@@ -129,6 +129,23 @@ fn distinct(actions: [Text]) -> Set<Text> fails Conflict {
   seen
 }
 
+// Unlike `==`, this minds the order of actions, which says what each move is.
+pub fn Side.is_same_as(self, other: Side) -> Bool {
+  if @situations.size != other.situations.size { return false }
+
+  for index in 0..@situations.size {
+    ours = @situations.value_at(index)
+    theirs = other.situations.value_at(index)
+    if @situations.key_at(index) != other.situations.key_at(index)
+        or ours.previous != theirs.previous
+        or ours.actions.keys() != theirs.actions.keys() {
+      return false
+    }
+  }
+
+  true
+}
+
 // Takes each move's probability in its own situation. Returns the probability that the player makes
 // that move and all of theirs before it, if chance and the opponent allow.
 pub fn Side.reach(self, probabilities: [F64]) -> List<F64> {

@@ -9,7 +9,11 @@ import ./weights
 
 // It holds one probability for each of the player's moves. So it has nowhere to keep one for an
 // illegal action, or a second one for a look-alike situation.
-pub type Strategy { game: Game, pub readonly player: Player, probabilities: List<F64> }
+pub type Strategy {
+  internal readonly game: Game,
+  pub readonly player: Player,
+  probabilities: List<F64>,
+}
   claim @game.side(@player).is_strategy(@probabilities)
 
 // The weights that were given for this view don't make probabilities.

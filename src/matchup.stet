@@ -1,0 +1,33 @@
+// Two strategies against each other.
+
+import ./rules { Player }
+import ./strategy { Strategy }
+
+pub type Matchup {
+  // What the first player wins in an average play.
+  pub readonly value: F64,
+}
+
+// Why two strategies can't meet.
+pub type Mismatch = same_player(Player) | different_games
+
+Mismatch is Shown {
+  fn text(self) -> Text {
+    match self {
+      :same_player(player) => "both strategies are the {player.name} player's"
+      :different_games => "the strategies are from different games"
+    }
+  }
+}
+
+// Takes a strategy for each player, in either order.
+pub fn Matchup.new(one: Strategy, other: Strategy) -> Matchup fails Mismatch {
+  if one.player == other.player { fail :same_player(one.player) }
+  if not one.game.is_same_as(other.game) { fail :different_games }
+
+  if one.player is :first { between(one, other) } else { between(other, one) }
+}
+
+fn between(first: Strategy, second: Strategy) -> Matchup {
+  Matchup { value: first.value_against(second) }
+}
