@@ -4,7 +4,7 @@ import math
 import ./game { Game }
 import ./plans
 import ./rules { Player }
-import ./side { first_move, no_move }
+import ./side { Side, first_move, no_move }
 import ./weights
 
 // It holds one probability for each of the player's moves. So it has nowhere to keep one for an
@@ -137,8 +137,27 @@ pub fn Strategy.best_response(self) -> BestResponse {
   }
 
   opponent = @player.opponent()
-  side = @game.side(opponent)
-  var values = @game.final_gains(opponent, @reach())
+  best = best_play(@game.side(opponent), @game.final_gains(opponent, @reach()))
+  strategy = Strategy { game: @game, player: opponent, probabilities: best.probabilities }
+  BestResponse { strategy, value: best.values[no_move] }
+}
+
+// Each list has a number for each move. A move's value is what it gains by itself, and what the
+// best moves after it gain.
+internal data BestPlay { probabilities: List<F64>, values: List<F64> }
+
+// Takes what each move gains in the plays where it's the player's last.
+internal fn best_play(side: Side, take final_gains: List<F64>) -> BestPlay {
+  require final_gains.size == side.move_count
+  claim side.is_strategy(result.probabilities)
+  claim any plan: List<Size> {
+    plan.size == side.situations.size
+      and plans.plays(side, result.probabilities, plan)
+      and identical(result.values, plans.worth(side, old final_gains, plan))
+      and plans.is_best(side, old final_gains, plan)
+  }
+
+  var values = take final_gains
   var probabilities = List.filled(side.move_count, 0.0)
   probabilities[no_move] = 1.0
   spec gains = values
@@ -170,8 +189,7 @@ pub fn Strategy.best_response(self) -> BestResponse {
     values[situation.previous] += values[best]
   }
 
-  strategy = Strategy { game: @game, player: opponent, probabilities }
-  BestResponse { strategy, value: values[no_move] }
+  BestPlay { probabilities, values }
 }
 
 fn position_of_best(values: [F64]) -> Size {
