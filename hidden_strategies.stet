@@ -3,6 +3,7 @@
 
 pub module
 
+import ./src/appraisal
 import ./src/game
 import ./src/matchup
 import ./src/refusal
@@ -27,6 +28,7 @@ pub type BestResponse = strategy.BestResponse
 
 // Matching two strategies
 pub type Matchup = matchup.Matchup
+pub type Appraisal = appraisal.Appraisal
 
 // Failures
 pub type Refusal = refusal.Refusal

@@ -1,11 +1,16 @@
-// Two strategies against each other.
+// Two strategies against each other, and how each does at every view.
 
+import ./appraisal { Appraisal }
+import ./game { Game }
 import ./rules { Player }
 import ./strategy { Strategy }
 
 pub type Matchup {
+  game: Game,
   // What the first player wins in an average play.
   pub readonly value: F64,
+  // For each player, in the order of their views.
+  appraisals: [List<Appraisal>; 2],
 }
 
 // Why two strategies can't meet.
@@ -29,5 +34,13 @@ pub fn Matchup.new(one: Strategy, other: Strategy) -> Matchup fails Mismatch {
 }
 
 fn between(first: Strategy, second: Strategy) -> Matchup {
-  Matchup { value: first.value_against(second) }
+  appraisals = [first.appraise_against(second), second.appraise_against(first)]
+  Matchup { game: first.game, value: first.value_against(second), appraisals }
+}
+
+// Returns none if the player never has this view.
+pub fn Matchup.at(self, player: Player, view: Str) -> read Appraisal? {
+  from self
+
+  @appraisals[Int(player)][try @game.side(player).situations.position(view)]
 }

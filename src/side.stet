@@ -178,6 +178,20 @@ spec fn Situation.multiplies(self, reach: [F64], probabilities: [F64]) -> Bool {
   }
 }
 
+// Takes what each move gains by itself, and adds what the player goes on to gain after it, if they
+// make their later moves with these probabilities.
+pub fn Side.expected_values(self, take final_gains: List<F64>, probabilities: [F64]) -> List<F64> {
+  var values = take final_gains
+  for index in reverse 0..@situations.size {
+    situation = @situations.value_at(index)
+    var expected = 0.0
+    for move in situation.first..situation.end() { expected += probabilities[move] * values[move] }
+    values[situation.previous] += expected
+  }
+
+  values
+}
+
 // Takes a weight for each move, and returns its share of the weight in its situation.
 pub fn Side.probabilities(self, move_weights: [F64]) -> List<F64> {
   require move_weights.size == @move_count

@@ -1,6 +1,7 @@
 // One player's way to play a game, and the best that an opponent can do against it.
 
 import math
+import ./appraisal { Appraisal, Moves }
 import ./game { Game }
 import ./plans
 import ./rules { Player }
@@ -215,6 +216,24 @@ internal fn Strategy.value_against(self, other: Strategy) -> F64 {
   }
 
   math.dot(@game.final_gains(@player, other.reach()), @reach())
+}
+
+// Appraises each of this strategy's views, in order, against one of the opponent's in the same
+// game.
+internal fn Strategy.appraise_against(self, other: Strategy) -> List<Appraisal> {
+  require other.player != @player
+
+  side = @game.side(@player)
+  opponent_reach = other.reach()
+  gains = @game.final_gains(@player, opponent_reach)
+  arrivals = @game.arrivals(@player, opponent_reach)
+  reach = @reach()
+  values = side.expected_values(gains, @probabilities)
+  best = best_play(side, gains)
+  moves = Moves { probabilities: @probabilities, reach, values, best_values: best.values }
+  List.filled_by(side.situations.size, index => {
+    moves.appraise(side.situations.key_at(index), side.situations.value_at(index), arrivals[index])
+  })
 }
 
 fn Strategy.reach(self) -> List<F64> {

@@ -1,6 +1,6 @@
 // Small matchups, worked out by hand.
 
-import hidden_strategies { Game, Matchup, Player, Strategy, solve }
+import hidden_strategies { Appraisal, Game, Matchup, Player, Strategy, solve }
 import ../src/trees { Tree, turn }
 import ./random_games { random_game }
 
@@ -84,4 +84,103 @@ test "games that pay nothing still differ in their views, actions and chances" {
 test "a game that's built again is the same game, whatever its limits" {
   again = Game.new(bluffing(), turn, max_positions: each(none, 100), max_depth: 50)
   expect Matchup.new(bluffer(), even(again, :second)).value.is_near(3.0 / 8.0, 1e-12)
+}
+
+fn appraisal(matchup: Matchup, player: Player, view: Str) -> Appraisal {
+  matchup.at(player, view) else panic("the player has this view")
+}
+
+// The Map has just these actions, in this order.
+fn are_near(worths: Map<Text, F64>, expected: [(Str, F64)]) -> Bool {
+  worths.keys() == expected.map(pair => Text(pair.0))
+    and expected.all(((action, worth)) => worths[action].is_near(worth, 1e-12))
+}
+
+fn costs(found: Appraisal, frequency: F64, loss: F64, leak: F64) -> Bool {
+  found.frequency.is_near(frequency, 1e-12)
+    and found.loss is some(actual)
+    and actual.is_near(loss, 1e-12)
+    and found.leak.is_near(leak, 1e-12)
+}
+
+test "each view has a frequency, worths, a loss and a leak, for the player who decides there" {
+  matchup = each(Matchup.new(bluffer(), caller()), Matchup.new(caller(), bluffer()))
+  high = appraisal(matchup, :first, "high")
+  low = appraisal(matchup, :first, "low")
+  facing = appraisal(matchup, :second, "facing a bet")
+
+  expect are_near(high.worths, [("bet", 5.0 / 4.0), ("fold", -1.0)])
+  expect are_near(low.worths, [("bet", 1.0 / 4.0), ("fold", -1.0)])
+  expect are_near(facing.worths, [("call", -2.0 / 3.0), ("fold", -1.0)])
+  expect [high, low, facing].all(found => found.best_worths == found.worths)
+  expect costs(high, 1.0 / 2.0, 0.0, 0.0)
+  expect costs(low, 1.0 / 2.0, 5.0 / 8.0, 5.0 / 16.0)
+  expect costs(facing, 3.0 / 4.0, 1.0 / 4.0, 3.0 / 16.0)
+}
+
+test "an illegal action has no worth, and a view that the player never has gives nothing" {
+  matchup = Matchup.new(bluffer(), caller())
+  low = appraisal(matchup, :first, "low")
+  expect low.worths.get("call") is none and low.best_worths.get("call") is none
+  expect matchup.at(:first, "facing a bet") is none
+}
+
+fn folder() -> Strategy {
+  Strategy.new(bluffing().game(), :first, (_, action) => if action == "fold" { 1.0 } else { 0.0 })
+}
+
+test "a view that the opponent never leads to has no worths and no loss" {
+  matchup = Matchup.new(folder(), caller())
+  expect matchup.value.is_near(-1.0, 1e-12)
+  expect appraisal(matchup, :first, "high").leak.is_near(9.0 / 8.0, 1e-12)
+  expect appraisal(matchup, :first, "low").leak.is_near(5.0 / 8.0, 1e-12)
+
+  facing = appraisal(matchup, :second, "facing a bet")
+  expect facing.frequency == 0.0 and facing.leak == 0.0 and facing.loss is none
+  expect facing.worths.is_empty() and facing.best_worths.is_empty()
+}
+
+fn guess(if_heads: F64) -> Tree {
+  :ask(:first, "guess", [("heads", :pay(if_heads)), ("tails", :pay(-if_heads))])
+}
+
+// The first player always stops, and never gets to guess a hidden coin.
+fn stopping() -> Matchup {
+  coin = Tree.draw([(3.0, guess(4.0)), (1.0, guess(-4.0))])
+  game = Tree.ask(:first, "start", [("stop", :pay(1.0)), ("go", coin)]).game()
+  first = Strategy.new(game, :first, (_, action) => if action == "go" { 0.0 } else { 1.0 })
+  Matchup.new(first, even(game, :second))
+}
+
+test "a best worth goes on perfectly, but can't see a secret" {
+  matchup = stopping()
+  start = appraisal(matchup, :first, "start")
+  expect matchup.value.is_near(1.0, 1e-12)
+  expect are_near(start.worths, [("stop", 1.0), ("go", 0.0)])
+  expect are_near(start.best_worths, [("stop", 1.0), ("go", 2.0)])
+  expect costs(start, 1.0, 1.0, 1.0)
+}
+
+test "a view that only the player's own play avoids still has its worths and its loss" {
+  avoided = appraisal(stopping(), :first, "guess")
+  expect avoided.frequency == 0.0 and avoided.leak == 0.0 and costs(avoided, 0.0, 2.0, 0.0)
+  expect are_near(avoided.worths, [("heads", 2.0), ("tails", -2.0)])
+}
+
+test "a rare view's worths are as accurate as a common one's" {
+  weight = each(1e-200, 1e-299)
+  rare = Tree.ask(:second, "rare", [("good", :pay(-3.0)), ("bad", :pay(5.0))])
+  game = Tree.draw([(1.0, :pay(1_000_000.0)), (weight, rare)]).game()
+  found = appraisal(Matchup.new(even(game, :first), even(game, :second)), :second, "rare")
+  expect are_near(found.worths, [("good", 3.0), ("bad", -5.0)]) and costs(found, 0.0, 4.0, 0.0)
+  expect (found.frequency / weight).is_near(1.0, 1e-12)
+  expect (found.leak / (4.0 * weight)).is_near(1.0, 1e-12)
+}
+
+test "rounding takes no frequency above 1, and no loss below 0" {
+  width = each(2..30)
+  choice = Tree.ask(:first, "x", List.filled_by(width, index => ("{index}", Tree.pay(0.7))))
+  game = Tree.draw(List.filled(width, (1.0, choice))).game()
+  found = appraisal(Matchup.new(even(game, :first), even(game, :second)), :first, "x")
+  expect 1.0 - 1e-12 <= found.frequency <= 1.0 and found.loss == 0.0
 }
