@@ -1,6 +1,6 @@
 // The expected numbers are from Kuhn's own solution of the game (1950).
 
-import hidden_strategies { Solver, Strategy, solve }
+import hidden_strategies { Matchup, Solver, Strategy, solve }
 
 fn plays(strategy: Strategy, view: Str, action: Str, expected: F64) -> Bool {
   strategy.probability(view, action) is some(found) and found.is_near(expected, 2e-3)
@@ -39,4 +39,23 @@ test "batches with reports between them end in the same report as one run" {
   }
 
   expect solver.report() == solve(game(), 50)
+}
+
+test "even play leaks most by folding a king" {
+  even = Player.all.map(player => Strategy.new(game(), player, (_, _) => 1.0))
+  matchup = Matchup.new(even[0], even[1])
+  expect matchup.value.is_near(1.0 / 8.0, 1e-12)
+
+  king = matchup.at(:first, "king") else panic("a king can be dealt")
+  expect king.worths["check"].is_near(0.75, 1e-12) and king.worths["bet"].is_near(1.5, 1e-12)
+  expect king.best_worths.all((_, worth) => worth.is_near(1.5, 1e-12))
+  expect king.leak.is_near(0.0, 1e-12)
+
+  (player, total, view, largest) = each(
+    (Player.first, 3.0 / 8.0, "king check bet", 1.0 / 8.0),
+    (Player.second, 13.0 / 24.0, "king bet", 1.0 / 4.0),
+  )
+  ranking = matchup.ranking(player)
+  expect ranking.sum(found => found.leak).is_near(total, 1e-12)
+  expect ranking[0].view == view and ranking[0].leak.is_near(largest, 1e-12)
 }

@@ -44,3 +44,9 @@ pub fn Matchup.at(self, player: Player, view: Str) -> read Appraisal? {
 
   @appraisals[Int(player)][try @game.side(player).situations.position(view)]
 }
+
+// Returns all of the player's views, with the largest leak first. Those with equal leaks stay in
+// the order of `views`.
+pub fn Matchup.ranking(self, player: Player) -> List<Appraisal> {
+  @appraisals[Int(player)].sorted_by(appraisal => -appraisal.leak)
+}

@@ -1,7 +1,7 @@
 // A play that never ends has to be refused before its views fill memory.
 
 import hidden_strategies {
-  Action, Decision, Game, Outcome, Player, Problem, Refusal, Step, Turn, solve,
+  Action, Decision, Game, Matchup, Outcome, Player, Problem, Refusal, Step, Turn, solve,
 }
 
 type Bargain = offers(Size) | over(F64) | opening(Box<Turn<Bargain>>)
@@ -72,6 +72,17 @@ test "a play may have 1,000 steps, and no more" {
 test "a larger max_depth lets a longer play through" {
   report = solve(Game.new(200_000, passing, max_depth: 200_000), 1)
   expect report.value == 1.0 and report.gap == 0.0
+}
+
+test "a matchup appraises every view of a long play" {
+  report = solve(Game.new(200_000, passing, max_depth: 200_000), 0)
+  matchup = Matchup.new(report.first, report.second)
+  ranking = matchup.ranking(:first)
+  expect ranking.size == 200_000 and ranking.map(found => found.view) == report.first.views()
+  for found in ranking {
+    expect found.frequency == 1.0 and found.leak == 0.0 and matchup.at(:first, found.view) == found
+    expect found.worths["pass"] == 1.0 and found.best_worths["pass"] == 1.0
+  }
 }
 
 expect Game.new(0, passing, max_depth: 0) succeeds

@@ -2,7 +2,7 @@
 // has two cards of each of three ranks. Each player gets one, and a shared card comes between the
 // two rounds of betting. A pair wins, or else the higher card.
 
-import hidden_strategies { Action, Decision, Game, Outcome, Player, Turn, solve }
+import hidden_strategies { Action, Decision, Game, Matchup, Outcome, Player, Solver, Turn, solve }
 
 data Hand {
   // The first player's, the second player's and the shared one, as far as they've been dealt.
@@ -74,4 +74,21 @@ test "Leduc has 288 situations, and playing it at random has a gap of 4.7472" {
 test "Leduc is worth -0.0856 to the first player" {
   report = solve(Game.new(Hand {}, rules), 2000)
   expect report.value.is_near(-0.085606, 1e-5) and report.gap.is_near(0.0, 5e-4)
+}
+
+test "a report's leaks add up to its gap, and a matchup doesn't affect later iterations" {
+  game = Game.new(Hand {}, rules)
+  var solver = Solver.new(game)
+  solver.run(1000)
+  report = solver.report()
+  matchup = Matchup.new(report.first, report.second)
+  all = matchup.ranking(:first) + matchup.ranking(:second)
+  expect matchup.value == report.value
+  expect all.sum(found => found.leak).is_near(report.gap, 1e-12)
+
+  perfect = Matchup.new(report.first, report.against_first.strategy).ranking(:second)
+  expect perfect.size == 144 and perfect.all(found => found.leak == 0.0)
+
+  solver.run(1000)
+  expect solver.report() == solve(game, 2000)
 }

@@ -184,3 +184,26 @@ test "rounding takes no frequency above 1, and no loss below 0" {
   found = appraisal(Matchup.new(even(game, :first), even(game, :second)), :first, "x")
   expect 1.0 - 1e-12 <= found.frequency <= 1.0 and found.loss == 0.0
 }
+
+fn ranked_views(matchup: Matchup, player: Player) -> List<Text> {
+  matchup.ranking(player).map(found => found.view)
+}
+
+test "a ranking has all of a player's views, with the largest leak first" {
+  expect ranked_views(Matchup.new(bluffer(), caller()), :first) == ["low", "high"]
+  expect ranked_views(Matchup.new(folder(), caller()), :second) == ["facing a bet"]
+  expect ranked_views(stopping(), :first) == ["start", "guess"]
+  expect stopping().ranking(:second).is_empty()
+}
+
+test "equal leaks keep the order of their views" {
+  // The names count down, and the leaks take three sizes in turn.
+  branches = List.filled_by(90, index => {
+    actions: List<(Text, Tree)> = [("keep", :pay(0.0)), ("win", :pay(F64(index % 3)))]
+    (1.0, Tree.ask(:first, "{99 - index}", actions))
+  })
+
+  game = Tree.draw(branches).game()
+  expect ranked_views(Matchup.new(even(game, :first), even(game, :second)), :first)
+    == List.filled_by(90, at => "{99 - (at % 30 * 3 + 2 - at / 30)}")
+}
