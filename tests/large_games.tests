@@ -1,6 +1,6 @@
 // Every play's payoff counts in a report, however large the game is.
 
-import hidden_strategies { Action, Decision, Game, Turn, solve }
+import hidden_strategies { Action, Decision, Game, Matchup, Turn, solve }
 
 const size = 520
 
@@ -35,4 +35,15 @@ test "the last plays of a large game count in its value and its gap, and are lea
   expect report.against_second.value.is_near(1.0, 1e-12)
   expect report.gap.is_near(519.0 / 520.0, 1e-12)
   expect solve(game, 1).first.probability("rows", "row 520") == 1.0
+}
+
+test "the last plays of a large game count in a matchup" {
+  report = solve(Game.new(Grid.start, grid), 0)
+  matchup = Matchup.new(report.first, report.second)
+  rows = matchup.ranking(:first)[0]
+  expect rows.worths["row 520"].is_near(1.0, 1e-12) and rows.leak.is_near(519.0 / 520.0, 1e-12)
+
+  columns = matchup.ranking(:second)[0]
+  expect columns.frequency.is_near(1.0, 1e-12)
+  expect columns.worths.all((_, worth) => worth.is_near(-1.0 / 520.0, 1e-12))
 }

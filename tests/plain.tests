@@ -130,3 +130,46 @@ fn in_proportion(tables: [Table; 2]) -> [Table; 2] {
 
   shares
 }
+
+// A position where a player decides. `luck` is how likely chance and the opponent are to lead to
+// it, and `own_share` how likely the player is to.
+pub data Spot { view: Text, branches: List<(Text, Tree)>, luck: F64, own_share: F64 }
+
+pub fn spots(
+  tree: Tree,
+  player: Player,
+  own: Table,
+  other: Table,
+  luck: F64 = 1.0,
+  own_share: F64 = 1.0,
+) -> List<Spot> {
+  var found = List<Spot>()
+  match tree {
+    :pay(_) => {}
+    :draw(branches) => for (weight, next) in branches {
+      share = weight / branches.sum(branch => branch.0)
+      if share > 0.0 {
+        found.append(spots(next, player, own, other, luck * share, own_share))
+      }
+    }
+    :ask(who, view, branches) if who == player => {
+      found.push(Spot { view, branches, luck, own_share })
+      for (name, next) in branches {
+        found.append(spots(next, player, own, other, luck, own_share * own[view][name]))
+      }
+    }
+    :ask(_, view, branches) => for (name, next) in branches {
+      found.append(spots(next, player, own, other, luck * other[view][name], own_share))
+    }
+  }
+
+  found
+}
+
+// The rest of the game, once the player has taken this action at one of these look-alikes.
+pub fn after_action(look_alikes: [Spot], action: Str) -> Tree {
+  :draw(look_alikes.map(spot => {
+    branch = spot.branches.first_where(other => other.0 == action) else panic("it's legal")
+    (spot.luck, branch.1)
+  }))
+}
