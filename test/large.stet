@@ -1,6 +1,8 @@
-// Solves games that are large, deep and wide, and prints how long each took.
+// Solves games that are large, deep and wide, makes their matchups, and prints how long each took.
 
-import hidden_strategies { Action, Decision, Game, Outcome, Player, Refusal, Report, Turn, solve }
+import hidden_strategies {
+  Action, Decision, Game, Matchup, Outcome, Player, Refusal, Report, Turn, solve,
+}
 
 // Liar's dice, with one die each. A bid says that at least one, or both, of the dice show some
 // face, and the highest face is wild. The players take turns to bid higher or call the last bid a
@@ -64,6 +66,23 @@ fn timed(name: Str, build: fn() -> Game fails Refusal) -> Report {
   report
 }
 
+// Makes the report's matchup and reads every view, which has to take under 10 s.
+fn leaks_add_up(name: Str, report: Report) -> Bool {
+  start = Clock.monotonic()
+  matchup = Matchup.new(report.first, report.second) catch _ { return false }
+  var leaks = 0.0
+  for player in Player.all {
+    for ranked in matchup.ranking(player) {
+      found = matchup.at(player, ranked.view) else return false
+      leaks += found.leak
+    }
+  }
+
+  took = Clock.monotonic() - start
+  Console.print("{name}: matchup in {took}, with leaks of {leaks}")
+  took < 10s and matchup.value == report.value and leaks.is_near(report.gap, 1e-9)
+}
+
 fn main() -> u8 {
   dice = timed("liar's dice", () => Game.new(Dice { faces: 6 }, liars_dice))
   deep = timed("corridor", () => Game.new(0, corridor, max_depth: length))
@@ -75,6 +94,9 @@ fn main() -> u8 {
     deep.value == 1.0 and deep.gap == 0.0,
     // So many actions take far longer to settle. This price is from a separate CFR+ in Python.
     wide.value.is_near(1257.773054, 1e-5) and wide.against_first.value == -1.0,
+    leaks_add_up("liar's dice", dice),
+    leaks_add_up("corridor", deep),
+    leaks_add_up("market", wide),
   ]
 
   failed = checks.find(false) else return 0
