@@ -2,6 +2,7 @@
 
 import ./hidden_strategies { solve }
 import ./src/game { Game }
+import ./src/matchup { Matchup }
 import ./src/rules { Decision, Turn }
 import ./src/solver { Solver }
 import ./src/walk { gives, is_play }
@@ -33,6 +34,16 @@ pub fn a_solution_fits_every_position(
       mix.has(name) == decision.actions.any(action => action.name == name)
     }
   )
+}
+
+// Whichever of a report's strategies is given first, their matchup has the report's value.
+pub fn a_matchup_agrees_with_its_report(solver: Solver) -> ProofOnly<Bool> {
+  claim if succeeds { result }
+
+  report = solver.report()
+  forward = Matchup.new(report.first, report.second)
+  backward = Matchup.new(report.second, report.first)
+  proof_only(identical(forward.value, report.value) and identical(backward.value, report.value))
 }
 
 // However a run is cut into batches, it ends in the same solver, bit for bit.

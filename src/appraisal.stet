@@ -1,6 +1,7 @@
 // What a player's actions are worth at one view, and what their mix costs them there.
 
-import ./side { Situation }
+import ./side { Side, Situation }
+import ./weights { are_probabilities }
 
 // Winnings are counted for the player who decides at the view. If the opponent never leads to it,
 // both Maps are empty and there's no loss.
@@ -18,6 +19,29 @@ pub data Appraisal {
   leak: F64,
 }
 
+// It has worths for just the situation's actions, or else nothing but zeros. It never says that a
+// view costs less than nothing.
+internal spec fn Appraisal.fits(self, view: Str, situation: Situation) -> Bool {
+  @view == view
+    and not @frequency > 1.0
+    and not @leak < 0.0
+    and if @loss is some(loss) {
+      @worths.keys() == situation.actions.keys()
+        and @best_worths.keys() == situation.actions.keys()
+        and not loss < 0.0
+        and identical(@leak, @frequency * loss)
+    } else {
+      @worths.is_empty() and @best_worths.is_empty() and @frequency == 0.0 and @leak == 0.0
+    }
+}
+
+// There's one for each of the side's views, in order.
+pub spec fn fit(appraisals: [Appraisal], side: Side) -> Bool {
+  appraisals.size == side.situations.size and every index, appraisal in appraisals {
+    appraisal.fits(side.situations.key_at(index), side.situations.value_at(index))
+  }
+}
+
 // Each list has a number for each of one player's moves.
 pub data Moves {
   probabilities: [F64],
@@ -28,9 +52,40 @@ pub data Moves {
   best_values: [F64],
 }
 
+// There are worths unless the arrival is 0, and each is its own move's value for one visit.
+internal spec fn Appraisal.is_from(self, moves: Moves, situation: Situation, arrival: F64) -> Bool {
+  loss = @loss else return arrival <= 0.0
+  not arrival <= 0.0
+    and are_per_visit(@worths.values(), situation.part_of(moves.values), arrival)
+    and are_per_visit(@best_worths.values(), situation.part_of(moves.best_values), arrival)
+    and is_loss(loss, situation.part_of(moves.probabilities), @best_worths.values())
+    and moves.reach.get(situation.previous) is some(own)
+    and identical(@frequency, min(own * arrival, 1.0))
+}
+
+spec fn are_per_visit(worths: [F64], values: [F64], arrival: F64) -> Bool {
+  worths.size == values.size
+    and every at, worth in worths { identical(worth, values[at] / arrival) }
+}
+
+spec fn is_loss(loss: F64, mix: [F64], best_worths: [F64]) -> Bool {
+  best_worths.max() is some(largest) and identical(loss, shortfall(mix, best_worths, largest))
+}
+
+spec fn shortfall(mix: [F64], worths: [F64], largest: F64) -> F64 {
+  worth = worths.last() else return 0.0
+  last = worths.size - 1
+  shortfall(mix, worths[..last], largest) + (mix.get(last) else 0.0) * (largest - worth)
+}
+
 // `arrival` is how likely chance and the opponent are to lead to the situation.
 pub fn Moves.appraise(self, view: Str, situation: Situation, arrival: F64) -> Appraisal {
-  if arrival == 0.0 {
+  claim result.is_from(self, situation, arrival)
+  claim if are_probabilities(situation.part_of(@probabilities)) and are_probabilities(@reach) {
+    result.fits(view, situation)
+  }
+
+  if arrival <= 0.0 {
     return Appraisal {
       view,
       frequency: 0.0,
@@ -52,8 +107,17 @@ pub fn Moves.appraise(self, view: Str, situation: Situation, arrival: F64) -> Ap
 
 // Each value is divided, since 1 / arrival could overflow.
 fn per_visit(situation: Situation, values: [F64], arrival: F64) -> Map<Text, F64> {
+  claim result.keys() == situation.actions.keys()
+  claim are_per_visit(result.values(), situation.part_of(values), arrival)
+
   var worths = Map<Text, F64>()
   for index in 0..situation.actions.size {
+    invariant worths.size == index
+    invariant every i in 0..index {
+      worths.key_at(i) == situation.actions.key_at(i)
+        and identical(worths.value_at(i), values[situation.first + i] / arrival)
+    }
+
     worths[situation.actions.key_at(index)] = values[situation.first + index] / arrival
   }
 
@@ -63,8 +127,17 @@ fn per_visit(situation: Situation, values: [F64], arrival: F64) -> Map<Text, F64
 // Averages how far each action falls short. Subtracting the average itself could give less than 0,
 // since a mix only adds up to about 1.
 fn loss_of(mix: [F64], best_worths: [F64]) -> F64 {
+  claim is_loss(result, mix, best_worths)
+  claim if are_probabilities(mix) { not result < 0.0 }
+
   largest = best_worths.max() else panic("every situation has an action")
   var loss = 0.0
-  for at, worth in best_worths { loss += mix[at] * (largest - worth) }
+  for at, worth in best_worths {
+    invariant identical(loss, shortfall(mix, best_worths[..at], largest))
+    invariant if are_probabilities(mix) { not loss < 0.0 }
+
+    loss += mix[at] * (largest - worth)
+  }
+
   loss
 }

@@ -320,8 +320,17 @@ internal fn Game.side(self, player: Player) -> read Side { @sides.value[Int(play
 
 // Compares all that a game keeps, which doesn't include its limits.
 internal fn Game.is_same_as(self, other: Game) -> Bool {
+  claim result == @has_same_tables(other)
+
   @side(:first).is_same_as(other.side(:first))
     and @side(:second).is_same_as(other.side(:second))
+    and @endings.value == other.endings.value
+    and @chances.value == other.chances.value
+}
+
+// Each player has the same moves, and each ending is as likely and pays as much.
+pub spec fn Game.has_same_tables(self, other: Game) -> Bool {
+  (every player: Player { @side(player).has_same_moves(other.side(player)) })
     and @endings.value == other.endings.value
     and @chances.value == other.chances.value
 }
@@ -378,9 +387,18 @@ spec fn Ending.gain(self, player: Player, opponent_reach: [F64]) -> F64 {
 // endings that follow if they take their first action from then on. Counting where the plays end
 // takes no longer than final_gains, while there may be far more positions on the way.
 internal fn Game.arrivals(self, player: Player, opponent_reach: [F64]) -> List<F64> {
+  claim result.size == @side(player).situations.size
+  claim every index, arrival in result {
+    totals = with_first_actions(@side(player), @final_chances(player, opponent_reach), 0)
+    identical(arrival, totals[@side(player).situations.value_at(index).first])
+  }
+
   side = @side(player)
   var chances = @final_chances(player, opponent_reach)
+  spec last = chances
   for index in reverse 0..side.situations.size {
+    invariant identical(chances, with_first_actions(side, last, index))
+
     situation = side.situations.value_at(index)
     chances[situation.previous] += chances[situation.first]
   }
@@ -388,15 +406,48 @@ internal fn Game.arrivals(self, player: Player, opponent_reach: [F64]) -> List<F
   side.situations.map((_, situation) => chances[situation.first])
 }
 
+// Each situation from this index on has added its first action's number to the move that leads to
+// it.
+spec fn with_first_actions(side: Side, numbers: [F64], index: Int) -> [F64] {
+  require numbers.size == side.move_count, index >= 0
+  claim result.size == numbers.size
+  decreases side.situations.size - index
+
+  if index >= side.situations.size { return numbers }
+  situation = side.situations.value_at(index)
+  later = with_first_actions(side, numbers, index + 1)
+  later.with_item_at(situation.previous, later[situation.previous] + later[situation.first])
+}
+
 // Like final_gains, for a game in which every play would pay the player 1.
 fn Game.final_chances(self, player: Player, opponent_reach: [F64]) -> List<F64> {
+  claim result.size == @side(player).move_count
+
+  // Every ending counts once, toward the player's last move in it.
+  claim every move, chance in result {
+    identical(chance, @chance_after(player, move, opponent_reach, @endings.value.size))
+  }
+
   own = Int(player)
   other = Int(player.opponent())
 
   var chances = List.filled(@side(player).move_count, 0.0)
   for at, ending in @endings.value {
+    invariant every move, chance in chances {
+      identical(chance, @chance_after(player, move, opponent_reach, at))
+    }
+
     chances[ending.moves[own]] += @chances.value[at] * opponent_reach[ending.moves[other]]
   }
 
   chances
+}
+
+// Of the first `count` endings, adds up the chances of those where this is the player's last move.
+spec fn Game.chance_after(self, player: Player, move: Int, reach: [F64], count: Int) -> F64 {
+  ending = @endings.value.get(count - 1) else return 0.0
+  earlier = @chance_after(player, move, reach, count - 1)
+  (ours, theirs) = if player is :first { (0, 1) } else { (1, 0) }
+  if ending.moves[ours] != move { return earlier }
+  earlier + (@chances.value.get(count - 1) else 0.0) * (reach.get(ending.moves[theirs]) else 0.0)
 }

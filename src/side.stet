@@ -131,6 +131,8 @@ fn distinct(actions: [Text]) -> Set<Text> fails Conflict {
 
 // Unlike `==`, this minds the order of actions, which says what each move is.
 pub fn Side.is_same_as(self, other: Side) -> Bool {
+  claim result == @has_same_moves(other)
+
   if @situations.size != other.situations.size { return false }
 
   for index in 0..@situations.size {
@@ -146,15 +148,26 @@ pub fn Side.is_same_as(self, other: Side) -> Bool {
   true
 }
 
+// The views and their actions are the same and in the same order, and follow the same moves.
+pub spec fn Side.has_same_moves(self, other: Side) -> Bool {
+  @situations.size == other.situations.size and every i in 0..@situations.size {
+    @situations.key_at(i) == other.situations.key_at(i)
+      and @situations.value_at(i).previous == other.situations.value_at(i).previous
+      and @situations.value_at(i).actions.keys() == other.situations.value_at(i).actions.keys()
+  }
+}
+
 // Takes each move's probability in its own situation. Returns the probability that the player makes
 // that move and all of theirs before it, if chance and the opponent allow.
 pub fn Side.reach(self, probabilities: [F64]) -> List<F64> {
   claim @is_reach(result, probabilities)
   claim if weights.are_probabilities(probabilities) { weights.are_probabilities(result) }
+  claim if @is_strategy(probabilities) { weights.are_probabilities(result) }
 
   var reach = List.filled(@move_count, 1.0)
   for index in 0..@situations.size {
     invariant reach[no_move] == 1.0
+    invariant if @is_strategy(probabilities) { weights.are_probabilities(reach) }
     invariant every i in 0..index { @situations.value_at(i).multiplies(reach, probabilities) }
 
     situation = @situations.value_at(index)
@@ -181,15 +194,47 @@ spec fn Situation.multiplies(self, reach: [F64], probabilities: [F64]) -> Bool {
 // Takes what each move gains by itself, and adds what the player goes on to gain after it, if they
 // make their later moves with these probabilities.
 pub fn Side.expected_values(self, take final_gains: List<F64>, probabilities: [F64]) -> List<F64> {
+  require final_gains.size == @move_count, probabilities.size == @move_count
+  claim identical(result, @with_averages(old final_gains, probabilities, 0))
+
+  spec gains = final_gains
   var values = take final_gains
   for index in reverse 0..@situations.size {
+    invariant identical(values, @with_averages(gains, probabilities, index))
+
     situation = @situations.value_at(index)
     var expected = 0.0
-    for move in situation.first..situation.end() { expected += probabilities[move] * values[move] }
+    for move in situation.first..situation.end() {
+      invariant identical(expected, weighted_sum(values, probabilities, situation.first, move))
+
+      expected += probabilities[move] * values[move]
+    }
+
     values[situation.previous] += expected
   }
 
   values
+}
+
+// Each situation from this index on has added its average to the move that leads to it.
+pub spec fn Side.with_averages(self, gains: [F64], probabilities: [F64], index: Int) -> [F64] {
+  require gains.size == @move_count, probabilities.size == @move_count, index >= 0
+  claim result.size == gains.size
+  decreases @situations.size - index
+
+  if index >= @situations.size { return gains }
+  situation = @situations.value_at(index)
+  values = @with_averages(gains, probabilities, index + 1)
+  average = weighted_sum(values, probabilities, situation.first, situation.end())
+  values.with_item_at(situation.previous, values[situation.previous] + average)
+}
+
+spec fn weighted_sum(values: [F64], shares: [F64], start: Int, end: Int) -> F64 {
+  require 0 <= start, end <= values.size, end <= shares.size
+  decreases end - start
+
+  if end <= start { return 0.0 }
+  weighted_sum(values, shares, start, end - 1) + shares[end - 1] * values[end - 1]
 }
 
 // Takes a weight for each move, and returns its share of the weight in its situation.

@@ -1,7 +1,7 @@
 // One player's way to play a game, and the best that an opponent can do against it.
 
 import math
-import ./appraisal { Appraisal, Moves }
+import ./appraisal { Appraisal, Moves, fit }
 import ./game { Game }
 import ./plans
 import ./rules { Player }
@@ -222,6 +222,23 @@ internal fn Strategy.value_against(self, other: Strategy) -> F64 {
 // game.
 internal fn Strategy.appraise_against(self, other: Strategy) -> List<Appraisal> {
   require other.player != @player
+  claim fit(result, @game.side(@player))
+
+  // The worths follow this strategy's mixes, and the best worths the plan of the best response.
+  claim every index, appraisal in result {
+    own = @game.side(@player)
+    final_gains = @game.final_gains(@player, other.reach())
+    appraisal.is_from(
+      Moves {
+        probabilities: @probabilities,
+        reach: @reach(),
+        values: own.with_averages(final_gains, @probabilities, 0),
+        best_values: best_play(own, final_gains).values,
+      },
+      own.situations.value_at(index),
+      @game.arrivals(@player, other.reach())[index],
+    )
+  }
 
   side = @game.side(@player)
   opponent_reach = other.reach()
@@ -238,6 +255,7 @@ internal fn Strategy.appraise_against(self, other: Strategy) -> List<Appraisal> 
 
 fn Strategy.reach(self) -> List<F64> {
   claim @game.side(@player).is_reach(result, @probabilities)
+  claim weights.are_probabilities(result)
 
   @game.side(@player).reach(@probabilities)
 }
