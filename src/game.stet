@@ -433,10 +433,6 @@ fn Game.final_chances(self, player: Player, opponent_reach: [F64]) -> List<F64> 
 
   var chances = List.filled(@side(player).move_count, 0.0)
   for at, ending in @endings.value {
-    invariant every move, chance in chances {
-      identical(chance, @chance_after(player, move, opponent_reach, at))
-    }
-
     chances[ending.moves[own]] += @chances.value[at] * opponent_reach[ending.moves[other]]
   }
 

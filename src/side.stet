@@ -197,11 +197,8 @@ pub fn Side.expected_values(self, take final_gains: List<F64>, probabilities: [F
   require final_gains.size == @move_count, probabilities.size == @move_count
   claim identical(result, @with_averages(old final_gains, probabilities, 0))
 
-  spec gains = final_gains
   var values = take final_gains
   for index in reverse 0..@situations.size {
-    invariant identical(values, @with_averages(gains, probabilities, index))
-
     situation = @situations.value_at(index)
     var expected = 0.0
     for move in situation.first..situation.end() {

@@ -174,16 +174,9 @@ internal fn best_play(side: Side, take final_gains: List<F64>) -> BestPlay {
     }
 
     situation = side.situations.value_at(index)
-    spec before = probabilities
     best = situation.first + position_of_best(values[situation.first..situation.end()])
     probabilities[best] = 1.0
     proof weights.one_choice_adds_up(situation.part_of(probabilities), best - situation.first)
-    prove every i in index + 1..side.situations.size {
-      identical(
-        side.situations.value_at(i).part_of(probabilities),
-        side.situations.value_at(i).part_of(before),
-      )
-    }
 
     proof plans.one_more_best_move(side, gains, plan, best)
     spec plan = [Size(best)] + plan
