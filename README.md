@@ -3,7 +3,8 @@
 A Stet package that computes near-balanced strategies for small two-player games with secrets, and
 measures how much a perfect opponent could exploit them. You write the game's rules as a function.
 It runs counterfactual regret minimization (CFR+), and returns each player's average strategy, a
-best response to each, and the gap between them.
+best response to each, and the gap between them. A matchup of any two strategies shows what each
+action is worth, and where a strategy leaks.
 
 Add it to a project with `stet add PATH/TO/THIS/FOLDER games/hidden_strategies`.
 
@@ -104,10 +105,105 @@ than a balanced one by more than the gap. Some papers call half of it the exploi
 - **Look at the gap before you trust a strategy.** One payoff that dwarfs the others slows the solver
   in proportion, and can stall it. So leave a forbidden action out, and don't give it a huge penalty.
 - **An average strategy is even at a view that its own play never leads to,** however bad some
-  actions are there. So it's no guide after its player has strayed from it.
+  actions are there. So it's no guide after its player has strayed from it. A matchup's best
+  worths are.
 
 Liar's dice with one die each has about 295,000 positions and 24,576 situations. It takes about 0.1 s
 to build and 1.3 ms for an iteration, and 300 iterations bring its gap to 0.002.
+
+## Matchups
+`Matchup.new(one, other)` takes a strategy for each player, in either order. Each may be an average,
+a best response or your own. This program finds the worst leak of a hand-written strategy for the
+first game.
+
+```stet
+import games/hidden_strategies { Action, Decision, Game, Matchup, Outcome, Strategy, Turn }
+
+type Card = high | low
+type State = start | dealt(Card) | raised(Card) | over(F64)
+
+fn rules(state: State) -> Turn<State> {
+  match state {
+    :start => :chance([Outcome { next: :dealt(:high) }, Outcome { next: :dealt(:low) }])
+    :dealt(card) => :decision(Decision {
+      player: :first,
+      view: card.name,
+      actions: [
+        Action { name: "bet", next: :raised(card) },
+        Action { name: "fold", next: :over(-1.0) },
+      ],
+    })
+    :raised(card) => :decision(Decision {
+      player: :second,
+      view: "facing a bet",
+      actions: [
+        Action { name: "call", next: :over(if card is :high { 2.0 } else { -2.0 }) },
+        Action { name: "fold", next: :over(1.0) },
+      ],
+    })
+    :over(winnings) => :payoff(winnings)
+  }
+}
+
+// Always bets a high card, and bets a low one half of the time.
+fn my_weight(view: Str, action: Str) -> F64 {
+  if view == "high" and action == "fold" { 0.0 } else { 1.0 }
+}
+
+fn main() {
+  game = Game.new(State.start, rules)
+  mine = Strategy.new(game, :first, my_weight)
+  theirs = Strategy.new(game, :second, (_, action) => if action == "call" { 1.0 } else { 3.0 })
+  matchup = Matchup.new(mine, theirs)
+
+  worst = matchup.ranking(:first)[0]
+  Console.print("value {matchup.value}, worst leak {worst.leak} at '{worst.view}'")
+  for action, worth in worst.best_worths { Console.print("{action} is worth {worth}") }
+}
+```
+
+It prints this, so against an opponent who calls so seldom, a low card should always bet.
+
+```text
+value 0.4375, worst leak 0.3125 at 'low'
+bet is worth 0.25
+fold is worth -1
+```
+
+| Call | What it gives |
+|-|-|
+| `matchup.value` | What the first player wins in an average play. |
+| `matchup.at(player, view)` | That view's `Appraisal`, or none if the player never has the view. |
+| `matchup.ranking(player)` | An `Appraisal` for each of the player's views, with the largest leak first. Equal leaks keep the order of `views`. |
+
+An `Appraisal` has its `view` and these, with winnings counted for the player who decides there.
+
+| Field | Meaning |
+|-|-|
+| `frequency` | The probability that a play comes to the view. |
+| `worths` | A Map of what the player wins on average by taking each legal action, if both then follow their strategies. Look-alike positions count by how likely chance and the opponent are to lead to each. |
+| `best_worths` | The same, if the player goes on perfectly against this opponent, seeing only their own views. The best response picks an action with the largest. |
+| `loss` | What each visit costs: the largest best worth, less the average of the best worths under the player's mix. |
+| `leak` | The frequency times the loss. |
+
+A player's leaks add up to what they'd gain by switching to the best response, apart from rounding.
+So for a report's strategies, both players' leaks add up to the gap.
+
+- Actions keep their order. An illegal one has no worth, so `worths.get(action)` is none.
+- A view that only the player's own play avoids has a frequency and a leak of 0, and still has its
+  worths and its loss. They say what to do after straying.
+- A view that the opponent never leads to has a frequency and a leak of 0 too, but both Maps are
+  empty, and its `loss` is none.
+- A rare view's worths are as accurate as a common one's, until a play's probability, or that times
+  its payoff, falls under 1e-300. **They may then be rough or missing,** and so may its loss and leak.
+
+`Matchup.new` fails with a `Mismatch`, which you can print. It's `:same_player(player)` if both
+strategies are one player's, or else `:different_games` if their games differ. A game that's built
+twice from the same start and rules is one game, whatever its limits were. Games that no matchup could
+tell apart may count as one.
+
+A matchup never asks the rules again. Making and reading a whole one takes about twice as long as
+making and reading a whole report.
 
 ## What's proved, and what's tested
 The proofs cover calls that return, and don't show that a call ends or never panics. They take your
@@ -127,7 +223,8 @@ them all, and it never looks inside a state.
   only if one has. That refusal's path has `max_depth` + 1 steps.
 - A game has each view of that walk, whole, with just its actions, and no other view. Views and
   actions are listed in the order that they were found.
-- Its table of payoffs has every play, multiplied by the probability of its chance events.
+- Its table of payoffs has every play, multiplied by the probability of its chance events. A
+  second table has the totals of those probabilities.
 
 **Proved of strategies and reports:**
 - Look-alike situations share one mix, which has just the actions offered there. Any other action
@@ -147,6 +244,21 @@ them all, and it never looks inside a state.
 - From those gains, the best response picks one action for each view, and no other way to pick them is
   worth more, unless a sum is NaN.
 
+**Proved of matchups:**
+- One fails as `:same_player` just when both strategies are one player's. Otherwise it fails just when
+  the two games differ in their views, their actions, the order of those, the move that a view
+  follows, or their tables.
+- If a report's strategies make a matchup, it has exactly the report's value, in either order.
+- There's an appraisal for each of a player's views, and for no other. It has both worths for just
+  the legal actions, in order, or else no worths, no loss, and a frequency and a leak of 0.
+- No loss or leak is below 0, no frequency is above 1, and a leak is the frequency times the loss.
+- The sums behind the frequencies, worths and losses leave out no play, view or action, however large
+  the game is.
+- The best worths come from one plan that picks one action for each view, so it can't use a secret.
+  No other such plan is worth more after any action, unless a sum is NaN.
+- A ranking has each of the player's views once. Unless a leak is NaN, the largest comes first, and
+  equal ones keep their order.
+
 **Checked on every iteration:** that the regrets and their totals are finite. The limit on payoffs is
 there to keep them so, but the prover can't follow numbers that large. If one overflowed, the call
 would panic, and not give wrong probabilities. Indexes and counts are checked as the code runs too.
@@ -155,11 +267,19 @@ would panic, and not give wrong probabilities. Indexes and counts are checked as
 - That those sums come to what playing the game out would give, apart from rounding. Small random
   games are compared with trying every plan. Rare outcomes and actions, and a game of 270,400 plays,
   are compared with calculations by hand.
+- That a matchup's numbers are those of playing the game out too, by the same comparison, and that a
+  view lacks worths only if the opponent never leads to it, or it's too rare.
+- That leaks add up to the best response's gain, and that it picks an action with the largest best
+  worth.
+- That a rare view's worths are accurate.
+- That no number in a matchup is NaN or infinite, with weights from 5e-324 to 1e300 and payoffs up to
+  1e270.
+- That a game that's built twice has equal tables, and so counts as one game.
 - That an iteration is one of CFR+, by comparing the averages with a textbook version's.
 - That the gap shrinks, in runs of up to a million iterations. Kuhn poker and Leduc hold'em reach
   their known values.
 - That `Strategy.new` plays each action in proportion to its weight, and when it fails.
-- That a refusal's message is right, and that a failure of your rules is passed on.
+- That a refusal's or a mismatch's message is right, and that a failure of your rules is passed on.
 - That `max_depth` is 1,000 by default, and that your rules aren't asked about a deeper position.
 
 The arithmetic is in F64, so values and gaps are good to about 15 digits of the largest payoff at best,
