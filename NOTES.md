@@ -1,7 +1,7 @@
 # Notes
 
 ## Open questions about the spec
-None.
+- **What should rounding do where the nearest faces don't add up to the die?** Three even actions on 10 faces would get 3 each, leaving a roll with no action, and two on 1 face would both get it. That breaks rule 2, so at just those views some actions go to their other whole number, as the last section says. Is that the choice you want? Failing instead would leave most dice unusable for a game like Leduc hold'em.
 
 ## Rules that must always hold
 1. Situations that look the same to me get one strategy, so it never uses a secret that I can't see.
@@ -16,6 +16,8 @@ None.
 10. In a matchup, a player's leaks add up to what they'd gain by switching to the best response, apart from rounding. So for a report's strategies, both players' leaks add up to the gap.
 11. No loss or leak is below 0, and no number in a matchup is NaN or infinite.
 12. No worth uses a secret that the player can't see.
+13. Every rounded probability is a whole number of faces, less than one face from the original. So an action that was never played still isn't.
+14. Rounding a rounded strategy to the same die changes nothing.
 
 ## Other rules that a user would notice
 - A game in which a player forgets an earlier view or action is refused, even one with no secrets, since its gap could be wrong.
@@ -36,3 +38,5 @@ None.
 - A best response picks one action for each view, and the first of those that tie after rounding. All actions tie at a view that the other strategy never leads to.
 - Leaks are ranked as they come out after rounding, so two that are equal on paper may come in either order.
 - Two games count as one if they have the same views and actions in the same order, each view after the same move, and exactly the same total probability and payoff after each pair of last moves, found in the same order. So rules that were rewritten may give a different game, if only by rounding.
+- Rounding gives each action its nearest number of faces, with exactly half going up, wherever those add up to the die. If they're too few, the actions that were rounded down furthest get one more each. If they're too many, those that were rounded up furthest get one fewer each. In a tie, the earlier action has the face.
+- Faces are worked out in F64, so two actions that tie on paper for a face, with different probabilities, may not tie.
