@@ -59,3 +59,18 @@ test "even play leaks most by folding a king" {
   expect ranking.sum(found => found.leak).is_near(total, 1e-12)
   expect ranking[0].view == view and ranking[0].leak.is_near(largest, 1e-12)
 }
+
+test "the second player loses nothing by playing with 3 faces, and the solver isn't affected" {
+  var solver = Solver.new(game())
+  solver.run(10_000)
+  rounded = solver.average(:second).rounded(3)
+  for (card, bets, calls) in [("jack", 1.0, 0.0), ("queen", 0.0, 1.0), ("king", 3.0, 3.0)] {
+    expect rounded.probability("{card} check", "bet") == bets / 3.0
+    expect rounded.probability("{card} bet", "call") == calls / 3.0
+  }
+
+  expect rounded.best_response().value.is_near(-1.0 / 18.0, 1e-12)
+
+  solver.run(1000)
+  expect solver.report() == solve(game(), 11_000)
+}

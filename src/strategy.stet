@@ -2,6 +2,7 @@
 
 import math
 import ./appraisal { Appraisal, Moves, fit }
+import ./die { Faces, max_faces }
 import ./game { Game }
 import ./plans
 import ./rules { Player }
@@ -117,6 +118,27 @@ pub fn Strategy.probability(self, view: Str, action: Str) -> F64? {
 
 pub spec fn Strategy.is_legal(self, view: Str, action: Str) -> Bool {
   @game.side(@player).situations.get(view) is some(situation) and situation.actions.has(action)
+}
+
+// No die has this many faces.
+pub data BadDie { faces: Int }
+
+BadDie is Shown {
+  fn text(self) -> Text {
+    "a die has from 1 to {max_faces.with_commas()} faces, not {@faces}"
+  }
+}
+
+// Returns a strategy that one roll of this die can play at each view. Each action gets its nearest
+// number of faces, unless those don't add up to the die. Then the closest calls go the other way.
+pub fn Strategy.rounded(self, faces: Int) -> Strategy fails BadDie {
+  size = Faces.of(faces) else fail BadDie { faces }
+  var probabilities = copy @probabilities
+  for _, situation in @game.side(@player).situations {
+    die.round(edit probabilities[situation.first..situation.end()], size)
+  }
+
+  Strategy { game: @game, player: @player, probabilities }
 }
 
 // A perfect opponent's strategy, and what it wins for that opponent in an average play.

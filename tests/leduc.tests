@@ -92,3 +92,19 @@ test "a report's leaks add up to its gap, and a matchup doesn't affect later ite
   solver.run(1000)
   expect solver.report() == solve(game, 2000)
 }
+
+test "rounding leaves a best response as it is" {
+  report = solve(Game.new(Hand {}, rules), 100)
+  for response in [report.against_first.strategy, report.against_second.strategy] {
+    for faces in [1, 7, 1_000_000] { expect response.rounded(faces).mixes() == response.mixes() }
+  }
+}
+
+test "every roll has one action at every view of a rounded average" {
+  report = solve(Game.new(Hand {}, rules), 1000)
+  for faces in [1, 2, 6, 10, 20, 100, 1_000_000] {
+    for average in [report.first, report.second] {
+      expect average.rounded(faces).mixes().all((_, mix) => mix.values().sum().is_near(1.0, 1e-15))
+    }
+  }
+}

@@ -5,7 +5,7 @@ import ../src/trees { Tree, turn }
 import ./random_games { random_game }
 
 // README.md's first game.
-fn bluffing(stake: F64 = 2.0, high_weight: F64 = 1.0, is_fold_first: Bool = false) -> Tree {
+pub fn bluffing(stake: F64 = 2.0, high_weight: F64 = 1.0, is_fold_first: Bool = false) -> Tree {
   :draw([
     (high_weight, dealt("high", stake, is_fold_first)),
     (1.0, dealt("low", -stake, is_fold_first)),
