@@ -1,7 +1,8 @@
-// Solves games that are large, deep and wide, makes their matchups, and prints how long each took.
+// Solves games that are large, deep and wide, makes their matchups, rounds their strategies, and
+// prints how long each took.
 
 import hidden_strategies {
-  Action, Decision, Game, Matchup, Outcome, Player, Refusal, Report, Turn, solve,
+  Action, Decision, Game, Matchup, Outcome, Player, Refusal, Report, Strategy, Turn, solve,
 }
 
 // Liar's dice, with one die each. A bid says that at least one, or both, of the dice show some
@@ -48,6 +49,14 @@ fn corridor(at: Int) -> Turn<Int> {
   :decision(Decision { player: :first, view: "{at}", actions })
 }
 
+// The first player can only pass.
+fn tunnel(at: Int) -> Turn<Int> {
+  if at == length { return :payoff(1.0) }
+
+  actions: List<Action<Int>> = [Action { name: "pass", next: at + 1 }]
+  :decision(Decision { player: :first, view: "{at}", actions })
+}
+
 // The second player picks one of many prices to pay, and the least is 1.
 fn market(price: Int) -> Turn<Int> {
   if price > 0 { return :payoff(F64(price)) }
@@ -83,6 +92,27 @@ fn leaks_add_up(name: Str, report: Report) -> Bool {
   took < 10s and matchup.value == report.value and leaks.is_near(report.gap, 1e-9)
 }
 
+// Builds a wide and a deep strategy, rounds them and reads them, which has to take under 10 s.
+fn rounds_in_time() -> Bool {
+  start = Clock.monotonic()
+  wide = Strategy.new(Game.new(0, market), :second, (_, _) => 1.0)
+  deep = Strategy.new(Game.new(0, tunnel, max_depth: length), :first, (_, _) => 1.0)
+  fives = wide.rounded(1_000_000).mixes()["prices"].values()
+  passes = deep.rounded(1_000_000).mixes().map((_, mix) => mix["pass"])
+
+  // Here the nearest faces are 100,000 too many, and then 99,999 too few.
+  fewer = wide.rounded(300_000).mixes()["prices"].values()
+  more = wide.rounded(99_999).mixes()["prices"].values()
+
+  took = Clock.monotonic() - start
+  Console.print("market and tunnel: built and rounded in {took}")
+  took < 10s
+    and fives == List.filled(length, 0.000005)
+    and passes == List.filled(length, 1.0)
+    and fewer == List.filled_by(length, at => (if at < 100_000 { 2.0 } else { 1.0 }) / 300_000.0)
+    and more == List.filled_by(length, at => if at < 99_999 { 1.0 / 99_999.0 } else { 0.0 })
+}
+
 fn main() -> u8 {
   dice = timed("liar's dice", () => Game.new(Dice { faces: 6 }, liars_dice))
   deep = timed("corridor", () => Game.new(0, corridor, max_depth: length))
@@ -97,6 +127,7 @@ fn main() -> u8 {
     leaks_add_up("liar's dice", dice),
     leaks_add_up("corridor", deep),
     leaks_add_up("market", wide),
+    rounds_in_time(),
   ]
 
   failed = checks.find(false) else return 0
