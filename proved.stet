@@ -1,10 +1,12 @@
 // Laws about several calls. This file is only here for its proofs, and callers can't import it.
 
 import ./hidden_strategies { solve }
+import ./src/die
 import ./src/game { Game }
 import ./src/matchup { Matchup }
 import ./src/rules { Decision, Turn }
 import ./src/solver { Solver }
+import ./src/strategy { Strategy }
 import ./src/walk { gives, is_play }
 import ./src/weights { is_distribution }
 
@@ -44,6 +46,45 @@ pub fn a_matchup_agrees_with_its_report(solver: Solver) -> ProofOnly<Bool> {
   forward = Matchup.new(report.first, report.second)
   backward = Matchup.new(report.second, report.first)
   proof_only(identical(forward.value, report.value) and identical(backward.value, report.value))
+}
+
+// At any view, a rounded strategy has the same actions in the same order, and they add up to 1. It
+// never plays one that the original didn't.
+pub fn rounding_adds_no_action(original: Strategy, faces: Int, view: Str) -> ProofOnly<Bool> {
+  claim if succeeds { result }
+
+  rounded = original.rounded(faces)
+  before = original.mix(view) else return proof_only(rounded.mix(view) is none)
+  after = rounded.mix(view) else return proof_only(false)
+  prove die.is_rounding(after.values(), before.values(), faces)
+  prove every at in 0..after.size {
+    if before.value_at(at) == 0.0 { after.value_at(at) == 0.0 }
+  } by {
+    die.zero_stays_zero(after.values(), before.values(), faces, at)
+  }
+
+  proof_only(
+    after.keys() == before.keys()
+      and is_distribution(after.values())
+      and every at in 0..after.size {
+        if before.value_at(at) == 0.0 { after.value_at(at) == 0.0 }
+      }
+  )
+}
+
+// Rounding again to the same die changes no view's mix, bit for bit.
+pub fn rounding_twice_is_rounding_once(
+  original: Strategy,
+  faces: Int,
+  view: Str,
+) -> ProofOnly<Bool> {
+  claim if succeeds { result }
+
+  once = original.rounded(faces)
+  twice = once.rounded(faces)
+  before = once.mix(view) else return proof_only(twice.mix(view) is none)
+  after = twice.mix(view) else return proof_only(false)
+  proof_only(after.keys() == before.keys() and identical(after.values(), before.values()))
 }
 
 // However a run is cut into batches, it ends in the same solver, bit for bit.

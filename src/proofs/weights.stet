@@ -2,7 +2,7 @@
 
 part of weights
 
-proof fn shares_add_up(found: [F64], weights: [F64]) {
+pub proof fn shares_add_up(found: [F64], weights: [F64]) {
   require 0 < weights.size <= 1 << 48, are_weights(weights), is_moderate(weights.sum())
   require are_shares(found, weights)
   claim (found.sum() - 1.0).abs() <= F64(found.size) * 2e-15
