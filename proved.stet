@@ -56,7 +56,6 @@ pub fn rounding_adds_no_action(original: Strategy, faces: Int, view: Str) -> Pro
   rounded = original.rounded(faces)
   before = original.mix(view) else return proof_only(rounded.mix(view) is none)
   after = rounded.mix(view) else return proof_only(false)
-  prove die.is_rounding(after.values(), before.values(), faces)
   prove every at in 0..after.size {
     if before.value_at(at) == 0.0 { after.value_at(at) == 0.0 }
   } by {

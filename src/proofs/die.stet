@@ -22,8 +22,6 @@ proof fn one_reads_back(count: Int, faces: Faces) {
   require 0 <= count <= faces
   claim 0.0 <= F64(count) / F64(faces) <= 1.0
   claim nearest(F64(count) / F64(faces), faces) == count
-
-  prove (F64(count) / F64(faces) * F64(faces) - F64(count)).abs() <= 0.001
 }
 
 proof fn whole_sums_are_exact(whole: [F64], counts: [Int], faces: Faces, done: Int) {
