@@ -4,7 +4,7 @@ A Stet package that computes near-balanced strategies for small two-player games
 measures how much a perfect opponent could exploit them. You write the game's rules as a function.
 It runs counterfactual regret minimization (CFR+), and returns each player's average strategy, a
 best response to each, and the gap between them. A matchup of any two strategies shows what each
-action is worth, and where a strategy leaks.
+action is worth, and where a strategy leaks. Any strategy can be rounded to the faces of a die.
 
 Add it to a project with `stet add PATH/TO/THIS/FOLDER games/hidden_strategies`.
 
@@ -96,6 +96,7 @@ the size of one state or view, so large ones can still fill memory.
 | `strategy.mixes()` | Returns the whole strategy as a Map, to print, save or compare. |
 | `strategy.best_response()` | Returns a perfect opponent's `strategy`, and the `value` that it wins. |
 | `Strategy.new(game, player, (view, action) => weight)` | Builds a strategy of your own, to measure it. |
+| `strategy.rounded(faces)` | Returns a strategy that you can play with one die. |
 
 A `Report` has the average strategies (`first`, `second`), what the first player wins when they meet
 (`value`), and the best responses (`against_first`, `against_second`). Its `gap` is the sum of what
@@ -205,6 +206,39 @@ tell apart may count as one.
 A matchup never asks the rules again. Making and reading a whole one takes about twice as long as
 making and reading a whole report.
 
+## Playing with a die
+`strategy.rounded(faces)` gives each action a whole number of a die's faces, at every view. The result
+is an ordinary strategy, with the same views and actions in the same order, and the original stays as
+it was. What rounding costs is how much more a best response then wins. To see that for the first
+game, give it this `main`.
+
+```stet
+fn main() {
+  report = solve(Game.new(State.start, rules), 10_000)
+  simple = report.first.rounded(10)
+  bluff = simple.probability("low", "bet") else panic("a low card can be dealt")
+  cost = simple.best_response().value - report.against_first.value
+  Console.print("bluff on {(bluff * 10.0).round()} faces of 10, cost {cost.to_fixed(3)}")
+}
+```
+
+It prints `bluff on 3 faces of 10, cost 0.033`. With 6 faces, the bluff gets 2 and costs nothing. A
+cost can be below 0, since rounding may land nearer to a balance than the average was. To see what a
+rounded strategy gives up at each view against some opponent, put the two in a matchup.
+
+- Each action gets the number of faces that's nearest to its probability times the die's faces, and
+  exactly half a face goes up. Its probability is its faces divided by the die's, so 3 of 10 is
+  exactly 0.3. An action with no face is still listed, with a probability of 0.
+- **Where the nearest numbers don't add up to the die, the closest calls go the other way,** so that
+  every roll has just one action. In a tie, the earlier action has the face. So three even actions
+  get 4, 3 and 3 of 10 faces, and two get 3 and 2 of 5.
+- Either way, an action is less than one face from its original, so one that was never played still
+  isn't.
+
+A die has from 1 to 1,000,000 faces. Any other number fails with a `BadDie`, which has that number as
+`faces`, and which you can print. Rounding never asks the rules again, and its time doesn't grow with
+the number of faces.
+
 ## What's proved, and what's tested
 The proofs cover calls that return, and don't show that a call ends or never panics. They take your
 rules, and the weights that you give `Strategy.new`, to be functions with no effects. `Game.new` is
@@ -259,6 +293,18 @@ them all, and it never looks inside a state.
 - A ranking has each of the player's views once. Unless a leak is NaN, the largest comes first, and
   equal ones keep their order.
 
+**Proved of rounding:**
+- It fails just when the die doesn't have from 1 to 1,000,000 faces, and the failure has that number.
+- The result is for the same player and game, with the same views and actions in the same order.
+- At every view, each probability is a whole number of faces, less than one face from the original.
+  An action that was never played still isn't.
+- Wherever the nearest numbers add up to the die, each action gets its nearest, as `F64.round` finds
+  it.
+- Rounding again to the same die changes no probability, bit for bit.
+
+**Checked on every rounding:** that each view's faces add up to the die. If they didn't, the call would
+panic. So for a rounded strategy, the proof that probabilities add up to 1 rests on that check.
+
 **Checked on every iteration:** that the regrets and their totals are finite. The limit on payoffs is
 there to keep them so, but the prover can't follow numbers that large. If one overflowed, the call
 would panic, and not give wrong probabilities. Indexes and counts are checked as the code runs too.
@@ -279,7 +325,10 @@ would panic, and not give wrong probabilities. Indexes and counts are checked as
 - That the gap shrinks, in runs of up to a million iterations. Kuhn poker and Leduc hold'em reach
   their known values.
 - That `Strategy.new` plays each action in proportion to its weight, and when it fails.
-- That a refusal's or a mismatch's message is right, and that a failure of your rules is passed on.
+- That exactly half a face goes up, and which actions go the other way where the nearest numbers don't
+  add up, by comparing with dealing the faces out one at a time. That rounding's check always passes.
+- That the message of a refusal, a mismatch or a bad die is right, and that a failure of your rules is
+  passed on.
 - That `max_depth` is 1,000 by default, and that your rules aren't asked about a deeper position.
 
 The arithmetic is in F64, so values and gaps are good to about 15 digits of the largest payoff at best,
