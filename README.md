@@ -240,97 +240,98 @@ A die has from 1 to 1,000,000 faces. Any other number fails with a `BadDie`, whi
 the number of faces.
 
 ## What's proved, and what's tested
-The proofs cover calls that return, and don't show that a call ends or never panics. They take your
-rules, and the weights that you give `Strategy.new`, to be functions with no effects. `Game.new` is
-proved for any rules that can't fail and whose states are Ints, and for this project's own games.
-For other rules it's only tested, and importing the package doesn't prove it. The same code runs for
-them all, and it never looks inside a state.
+The proofs are about which games are accepted, and how strategies are kept, measured and rounded.
+**That solving brings the strategies near to a balance is only tested,** so look at the gap.
+
+The proofs share these limits.
+- They cover calls that return, and don't show that a call ends or never panics.
+- They take your rules, and the weights that you give `Strategy.new`, to have no effects.
+- `Game.new` is proved for any rules that can't fail and whose states are Ints, and for this project's
+  own games. For other rules it's only tested, and importing the package doesn't prove it. The same
+  code runs for them all, and it never looks inside a state.
+- Values, gaps, frequencies, worths and losses are proved to follow the package's formulas. That those
+  formulas give what playing the game out would give is only tested.
+- A rule that compares such numbers assumes that none is NaN, which is only tested too.
 
 **Proved of a game** (src/walk.stet has the definitions):
 - A game that's accepted has none of the faults listed above, at any position that a play can reach,
   however unlikely it is.
 - A refusal is for the first fault that a depth-first walk meets, and its path leads there. For a bad
   decision it names the player and the view, but which conflict it names is only tested.
-- A game with more than `max_positions` positions is refused, as soon as the rules have named that
-  many and one more. No smaller game is refused with `:too_many_positions`.
+- A game with more than `max_positions` positions is refused, as soon as the rules have named one too
+  many. A game within that limit is never refused with `:too_many_positions`.
 - A game is accepted only if no play has more than `max_depth` steps, and is refused with `:too_deep`
   only if one has. That refusal's path has `max_depth` + 1 steps.
-- A game has each view of that walk, whole, with just its actions, and no other view. Views and
-  actions are listed in the order that they were found.
-- Its table of payoffs has every play, multiplied by the probability of its chance events. A
-  second table has the totals of those probabilities.
+- A game has just the views and actions that your rules give, in the order that they were found.
+- It keeps every play's payoff, weighted by the probability of that play's chance events.
 
 **Proved of strategies and reports:**
 - Look-alike situations share one mix, which has just the actions offered there. Any other action
   has a probability of 0.
-- In every strategy, each view's probabilities are between 0 and 1, and add up to 1, give or take
-  2e-15 times the number of actions. `mix`, `mixes` and `probability` give the same numbers.
+- Each view's probabilities are between 0 and 1, and add up to 1, give or take 2e-15 times the number
+  of actions. `mix`, `mixes` and `probability` give the same numbers.
 - Any series of batches leaves a solver exactly as one run of the same length does, bit for bit.
-- No regret is below 0. The sums behind an average are finite and at least 0, and the average is in
-  proportion to them.
 - A report has the solver's averages and a best response to each, and its gap is the sum of the
   responses' values.
-- Every play's payoff counts, however large the game is. What an action gains is the sum over all the
-  plays where it's the player's last. Each is multiplied by the probability of the opponent's actions
-  in that play, which is the product of them all.
-- A report's `value` is what `math.dot` returns for all of the first player's gains and the
-  probabilities of making those moves. That library function is taken on trust.
-- From those gains, the best response picks one action for each view, and no other way to pick them is
-  worth more, unless a sum is NaN.
+- Every play's payoff counts in those values, and in the report's own, however large the game is. The
+  last sum for `value` is done by the library's `math.dot`, which is taken on trust.
+- A best response picks one action for each view, and no other way to pick them is worth more.
 
 **Proved of matchups:**
-- One fails as `:same_player` just when both strategies are one player's. Otherwise it fails just when
-  the two games differ in their views, their actions, the order of those, the move that a view
-  follows, or their tables.
+- Making one fails as `:same_player` just when both strategies are one player's. Otherwise it fails
+  just when what's kept of the two games differs: their views and actions, the order of those, or
+  their chances and payoffs.
 - If a report's strategies make a matchup, it has exactly the report's value, in either order.
-- There's an appraisal for each of a player's views, and for no other. It has both worths for just
-  the legal actions, in order, or else no worths, no loss, and a frequency and a leak of 0.
+- Each of a player's views has an appraisal, and no other view does. Its worths and best worths are
+  for just the legal actions, in order. Or else it has no worths, no loss, and a frequency and a leak
+  of 0.
 - No loss or leak is below 0, no frequency is above 1, and a leak is the frequency times the loss.
-- The sums behind the frequencies, worths and losses leave out no play, view or action, however large
-  the game is.
-- The best worths come from one plan that picks one action for each view, so it can't use a secret.
-  No other such plan is worth more after any action, unless a sum is NaN.
-- A ranking has each of the player's views once. Unless a leak is NaN, the largest comes first, and
-  equal ones keep their order.
+- No part of a game is left out of the numbers, however large it is.
+- Best worths can't use a secret: they come from picking one action for each view. After any action,
+  no other way to pick them is worth more.
+- A ranking has each of the player's views once. The largest leak comes first, and equal ones keep
+  their order.
 
 **Proved of rounding:**
 - It fails just when the die doesn't have from 1 to 1,000,000 faces, and the failure has that number.
 - The result is for the same player and game, with the same views and actions in the same order.
 - At every view, each probability is a whole number of faces, less than one face from the original.
   An action that was never played still isn't.
-- Wherever the nearest numbers add up to the die, each action gets its nearest, as `F64.round` finds
-  it.
+- Wherever the nearest numbers add up to the die, each action gets its nearest. Which way exactly half
+  a face goes is only tested.
 - Rounding again to the same die changes no probability, bit for bit.
 
-**Checked on every rounding:** that each view's faces add up to the die. If they didn't, the call would
-panic. So for a rounded strategy, the proof that probabilities add up to 1 rests on that check.
-
-**Checked on every iteration:** that the regrets and their totals are finite. The limit on payoffs is
-there to keep them so, but the prover can't follow numbers that large. If one overflowed, the call
-would panic, and not give wrong probabilities. Indexes and counts are checked as the code runs too.
+**Checked as the code runs.** If one of these failed, the call would panic, and not give a wrong answer.
+- Every rounding checks that each view's faces add up to the die. So for a rounded strategy, it's this
+  check that makes the probabilities add up to 1.
+- Every iteration checks that the solver's regrets haven't overflowed. The limit on payoffs is there to
+  prevent that.
+- Indexes and counts are checked too.
 
 **Only tested:**
-- That those sums come to what playing the game out would give, apart from rounding. Small random
-  games are compared with trying every plan. Rare outcomes and actions, and a game of 270,400 plays,
-  are compared with calculations by hand.
-- That a matchup's numbers are those of playing the game out too, by the same comparison, and that a
-  view lacks worths only if the opponent never leads to it, or it's too rare.
-- That leaks add up to the best response's gain, and that it picks an action with the largest best
-  worth.
-- That a rare view's worths are accurate.
-- That no number in a matchup is NaN or infinite, with weights from 5e-324 to 1e300 and payoffs up to
-  1e270.
-- That a game that's built twice has equal tables, and so counts as one game.
 - That an iteration is one of CFR+, by comparing the averages with a textbook version's.
 - That the gap shrinks, in runs of up to a million iterations. Kuhn poker and Leduc hold'em reach
   their known values.
+- That the numbers in reports and matchups are those of playing the game out, apart from rounding.
+  Small random games are compared with trying every plan. Rare outcomes and actions, and a game of
+  270,400 plays, are compared with calculations by hand.
+- That a view lacks worths only if the opponent never leads to it, or it's too rare, and that a rare
+  view's worths are accurate.
+- That leaks add up to the best response's gain, and that it picks an action with the largest best
+  worth.
+- That no number in a matchup is NaN or infinite, with weights from 5e-324 to 1e300 and payoffs up to
+  1e270.
+- That a game that's built twice counts as one game.
 - That `Strategy.new` plays each action in proportion to its weight, and when it fails.
-- That exactly half a face goes up, and which actions go the other way where the nearest numbers don't
-  add up, by comparing with dealing the faces out one at a time. That rounding's check always passes.
+- Which actions go the other way where the nearest numbers of faces don't add up, and that rounding's
+  check always passes.
 - That the message of a refusal, a mismatch or a bad die is right, and that a failure of your rules is
   passed on.
 - That `max_depth` is 1,000 by default, and that your rules aren't asked about a deeper position.
 
-The arithmetic is in F64, so values and gaps are good to about 15 digits of the largest payoff at best,
-and a gap of 0 may come out below 0. With payoffs near 1e15, a gap can be off by 0.1 or more.
-A probability under about 1e-323 rounds to 0. What follows it is still checked, but pays nothing.
+**The arithmetic is in F64.**
+- Values and gaps are good to about 15 digits of the largest payoff at best, and a gap of 0 may come
+  out below 0. With payoffs near 1e15, a gap can be off by 0.1 or more.
+- A probability under about 1e-323 rounds to 0. What follows it is still checked, but pays nothing.
+- Half a face on paper may not be exactly half, so a tie may go to the later action. Weights of 55 and
+  45 get 5 and 5 of 10 faces, since the first probability comes out just under 0.55.
