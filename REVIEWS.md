@@ -32,3 +32,39 @@ All of it ran in programs that import the package.
 Two that the owner has already accepted are as described. A penalty of 1e9 leaves the gap at 1 after
 100,000 iterations. An average is even at a view that it avoids, even between losing 1,000 and losing
 nothing, and a die of 1 face then always picks the first.
+
+## 2027-01-07, a second review, at 2aad075
+**No bug found.**
+
+### What was tried
+It ran in separate projects that got the package by `stet add`.
+- Building and releasing them, and `stet prove deps`. Native, JavaScript and Wasm builds gave exactly
+  the same 2,140 numbers for one game's report, rounding and matchup. Batches matched one run in
+  JavaScript and Wasm too.
+- Games with known values: von Neumann's poker with 100 and 900 cards, a 50 by 50 diagonal game, and a
+  lock of 1,000 steps with one right action in 10 at each. A 2 by 2 game ran for 10 million iterations,
+  with stakes from 1e-320 to 1e269. Each neared its value, and its leaks added up to its gap.
+- States that are tuples, texts, trees or of a `unique type`, rules that fail, weights of -0, an empty
+  view, and actions named "", "🎲" and `__proto__`.
+- Up to 1,000,000 views for each player, and 200,000 views of 1 KB that differ only in the middle. Time
+  grew about in step with size, including for reading every view by name.
+- Endless games that are also wide, and saving a strategy's `mixes()` and building it again from them.
+
+### Known gaps, for the owner to decide
+1. **An endless game with many actions can still run out of memory before it's refused.** Take the
+   bargaining game with no last round, but let a player accept or offer any of 1,000 prices, and keep
+   the offers in the state as a `List<Int>`. With no limits given, or with `max_positions` at 1,000,000,
+   it took 8.3 GB to be refused. Allowed 4 GB, it stopped with "The program ran out of memory". With 100
+   prices it took 830 MB. README.md warns of large states, but none here holds more than about 1,000
+   Ints. Even with one Int as the state, an endless chance event of 50,000 outcomes took 3.2 GB. With
+   `max_positions` at 100,000, the game of 1,000 prices was refused in 114 MB.
+2. **A saved strategy doesn't come back exactly.** `mixes()` survives JSON unchanged, but giving its
+   numbers to `Strategy.new` can change their last digit: 0, 0.1 and 0.9 come back as 0, 0.1 and
+   0.8999999999999999. So `==` finds a change in 11 of the 66 ways to share 10 faces among three
+   actions. Rounding to the same die restored all 5,476 mixes that were tried. On another die a tie can
+   go the other way, as in the first review's gap 1: 0, 0.65 and 0.35 get 0, 7 and 3 of 10 faces before
+   saving, and 0, 6 and 4 after.
+3. **An importer can't pass the package's failures on to Python.** An `export fn` that lists
+   `Refusal | BadDie | Mismatch` is refused by `--lib python`, since "it fails with a type that isn't
+   pub, or that's in a private module". Catching them first works, and JavaScript and Wasm take them as
+   they are. Nothing promises this.
