@@ -78,23 +78,25 @@ test "where the nearest faces don't add up to the die, no play is lost or counte
   expect even.rounded(each(1..=12)).best_response().value.is_near(-1.0, 1e-12)
 }
 
-fn faces_of(weights: [F64], faces: Int) -> List<F64> {
-  shares(picker(weights).rounded(faces), "pick").map(share => (share * F64(faces)).round())
+pub fn faces_of(weights: [F64], faces: Int) -> List<Int> {
+  shares(picker(weights).rounded(faces), "pick").map(share => {
+    (share * F64(faces)).round().to_int() else panic("a probability is finite")
+  })
 }
 
 test "a tie on paper goes to the earlier action" {
-  expect faces_of([55.0, 45.0], 10) == [6.0, 4.0]
-  expect faces_of([65.0, 35.0], 10) == [7.0, 3.0]
-  expect faces_of([45.0, 55.0], 10) == [5.0, 5.0]
-  expect faces_of([14.0, 24.0, 62.0], 10) == [2.0, 2.0, 6.0]
-  expect faces_of([3.0, 5.0], 4) == [2.0, 2.0]
-  expect faces_of([1.0, 9.0], 5) == [1.0, 4.0]
-  expect faces_of([0.145, 0.855], 100) == [15.0, 85.0]
-  expect faces_of([145.0, 855.0], 100) == [15.0, 85.0]
-  expect faces_of([29.0, 71.0], 999_950) == [289_986.0, 709_964.0]
+  expect faces_of([55.0, 45.0], 10) == [6, 4]
+  expect faces_of([65.0, 35.0], 10) == [7, 3]
+  expect faces_of([45.0, 55.0], 10) == [5, 5]
+  expect faces_of([14.0, 24.0, 62.0], 10) == [2, 2, 6]
+  expect faces_of([3.0, 5.0], 4) == [2, 2]
+  expect faces_of([1.0, 9.0], 5) == [1, 4]
+  expect faces_of([0.145, 0.855], 100) == [15, 85]
+  expect faces_of([145.0, 855.0], 100) == [15, 85]
+  expect faces_of([29.0, 71.0], 999_950) == [289_986, 709_964]
 }
 
-test "a close call isn't a tie" { expect faces_of([49_999.0, 50_001.0], 1) == [0.0, 1.0] }
+test "a close call isn't a tie" { expect faces_of([49_999.0, 50_001.0], 1) == [0, 1] }
 
 fn without_views() -> Strategy { Strategy.new(Tree.pay(1.0).game(), :second, (_, _) => 1.0) }
 

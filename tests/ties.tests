@@ -1,0 +1,71 @@
+// Rounding to a die, against working it out by hand.
+
+import random
+import ./rounding { faces_of }
+
+// README.md's rule, in exact fractions of the weights' total.
+fn by_hand(weights: [Int], faces: Int) -> List<Int> {
+  total = weights.sum()
+  var counts = weights.map(weight => (2 * weight * faces + total) / (2 * total))
+  order = List
+    .filled_by(weights.size, at => at)
+    .sorted_by(at => (counts[at] * total - weights[at] * faces, at))
+
+  spare = faces - counts.sum()
+  for at in order.first_items(max(spare, 0)) { counts[at] += 1 }
+  for at in order.last_items(max(-spare, 0)) { counts[at] -= 1 }
+  counts
+}
+
+// Returns whole weights that add up to the total. Some may be 0, or one may have nearly all of it.
+fn split(total: Int, edit rng: random.Rng) -> List<Int> {
+  cuts = rng.below([2, 3, 6, 40, 1000][rng.below(5)])
+  spread = if rng.chance(0.5) { total } else { min(cuts, total) }
+  ends = (List.filled_by(cuts, _ => rng.below(spread + 1)) + [0, total]).sorted()
+  var weights = List.filled_by(cuts + 1, at => ends[at + 1] - ends[at])
+  if rng.chance(0.5) { weights.reverse() }
+  weights
+}
+
+// Different weights can only tie on a die that shares a factor with their total, as most of these
+// do.
+fn die_for(total: Int, edit rng: random.Rng) -> Int {
+  step = if rng.chance(0.2) { 1 } else { total / total.gcd(2 + rng.below(60)) }
+  step * (1 + rng.below(if rng.chance(0.5) { 10 } else { 1_000_000 / step }))
+}
+
+test "whole weights that add up to at most 1,000 get the faces that they do by hand" (seed: u32) {
+  var rng = random.new(seed)
+  for _ in 0..20 {
+    total = 1 + rng.below(if rng.chance(0.5) { 40 } else { 1000 })
+    weights = split(total, edit rng)
+    faces = die_for(total, edit rng)
+    expect faces_of(weights.map(weight => F64(weight)), faces) == by_hand(weights, faces)
+  }
+}
+
+test "thousandths that add up to 1 get the faces that they do by hand" (seed: u32) {
+  var rng = random.new(seed)
+  for _ in 0..20 {
+    weights = split(1000, edit rng)
+    faces = die_for(1000, edit rng)
+    expect faces_of(weights.map(weight => F64(weight) / 1000.0), faces) == by_hand(weights, faces)
+  }
+}
+
+test "near ties don't add up to a wide one, and a later action never wins a tie" (seed: u32) {
+  // Each leftover is near the next, but the ends of the row are far apart.
+  var rng = random.new(seed)
+  size = 2 + rng.below(40)
+  faces = 1 + rng.below(2 * size)
+  spacing = [1e-8, 1e-7, 3e-7, 9e-7][rng.below(4)]
+  weights = List.filled_by(size, _ => F64(faces) / F64(size) + spacing * F64(rng.below(size)))
+  exact = weights.map(weight => weight / weights.sum() * F64(faces))
+  counts = faces_of(weights, faces)
+  for later in 0..size {
+    for earlier in 0..later {
+      if counts[earlier] > counts[later] { expect exact[later] - exact[earlier] < 1e-6 }
+      if counts[earlier] < counts[later] { expect weights[earlier] < weights[later] }
+    }
+  }
+}
