@@ -1,7 +1,7 @@
 # Notes
 
 ## Open questions about the spec
-- **What should rounding do where the nearest faces don't add up to the die?** Three even actions on 10 faces would get 3 each, leaving a roll with no action, and two on 1 face would both get it. That breaks rule 2, so at just those views some actions go to their other whole number, as the last section says. Is that the choice you want? Failing instead would leave most dice unusable for a game like Leduc hold'em.
+None.
 
 ## Rules that must always hold
 1. Situations that look the same to me get one strategy, so it never uses a secret that I can't see.
@@ -39,4 +39,4 @@
 - Leaks are ranked as they come out after rounding, so two that are equal on paper may come in either order.
 - Two games count as one if they have the same views and actions in the same order, each view after the same move, and exactly the same total probability and payoff after each pair of last moves, found in the same order. So rules that were rewritten may give a different game, if only by rounding.
 - Rounding gives each action its nearest number of faces, with exactly half going up, wherever those add up to the die. If they're too few, the actions that were rounded down furthest get one more each. If they're too many, those that were rounded up furthest get one fewer each. In a tie, the earlier action has the face.
-- Faces are worked out in F64, so two actions that tie on paper for a face, with different probabilities, may not tie.
+- The leftover parts of a face that are compared are those of the strategy's probabilities, not of the weights that it was built from. Those within 0.0000004 of a face of the last one to win tie with it, unless they're under half of it.

@@ -232,8 +232,14 @@ rounded strategy gives up at each view against some opponent, put the two in a m
 - **Where the nearest numbers don't add up to the die, the closest calls go the other way,** so that
   every roll has just one action. In a tie, the earlier action has the face. So three even actions
   get 4, 3 and 3 of 10 faces, and two get 3 and 2 of 5.
-- Either way, an action is less than one face from its original, so one that was never played still
-  isn't.
+- Where a view's weights are whole numbers that add up to at most 1,000, or thousandths that add up to
+  1, it gets just the faces that this rule gives in exact fractions, on any die. So weights of 55 and
+  45 get 6 and 4 of 10 faces.
+- For other weights, **two actions whose leftover parts of a face differ by less than a millionth of a
+  face may count as tied,** even where the nearest numbers add up. Wider calls go by the rule, and
+  equal probabilities always tie.
+- In every case, an action is less than one face from its original, so one that was never played
+  still isn't.
 
 A die has from 1 to 1,000,000 faces. Any other number fails with a `BadDie`, which has that number as
 `faces`, and which you can print. Rounding never asks the rules again, and its time doesn't grow with
@@ -297,8 +303,11 @@ The proofs share these limits.
 - The result is for the same player and game, with the same views and actions in the same order.
 - At every view, each probability is a whole number of faces, less than one face from the original.
   An action that was never played still isn't.
-- Wherever the nearest numbers add up to the die, each action gets its nearest. Which way exactly half
-  a face goes is only tested.
+- An action that's rounded up has a larger leftover part of a face than any that isn't. Or else it's
+  the earlier of the two, and is less than a millionth of a face behind. So of two equal probabilities,
+  the later never gets more.
+- Wherever the nearest numbers add up to the die, each action gets its nearest, unless one's leftover
+  is within a millionth of a face of a half.
 - Rounding again to the same die changes no probability, bit for bit.
 
 **Checked as the code runs.** If one of these failed, the call would panic, and not give a wrong answer.
@@ -323,8 +332,8 @@ The proofs share these limits.
   1e270.
 - That a game that's built twice counts as one game.
 - That `Strategy.new` plays each action in proportion to its weight, and when it fails.
-- Which actions go the other way where the nearest numbers of faces don't add up, and that rounding's
-  check always passes.
+- That small whole weights and thousandths get the faces that exact fractions give, ties included, and
+  that rounding's check always passes.
 - That the message of a refusal, a mismatch or a bad die is right, and that a failure of your rules is
   passed on.
 - That `max_depth` is 1,000 by default, and that your rules aren't asked about a deeper position.
@@ -333,5 +342,3 @@ The proofs share these limits.
 - Values and gaps are good to about 15 digits of the largest payoff at best, and a gap of 0 may come
   out below 0. With payoffs near 1e15, a gap can be off by 0.1 or more.
 - A probability under about 1e-323 rounds to 0. What follows it is still checked, but pays nothing.
-- Half a face on paper may not be exactly half, so a tie may go to the later action. Weights of 55 and
-  45 get 5 and 5 of 10 faces, since the first probability comes out just under 0.55.

@@ -29,6 +29,12 @@ test "in a tie, the earlier action has the face" {
   expect shared_out([1.0, 3.0], 2) == [1, 1]
 }
 
+test "among millions of tiny leftovers, none or next to none doesn't tie" {
+  set_time_limit(120s)
+  counts = shared_out([each(0.0, 1e-30)] + List.filled(3_000_000, 1.0), 1)
+  expect counts[..2] == [0, 1] and counts.sum() == 1
+}
+
 // Deals one face at a time to the first action that's owed the most. It uses only whole numbers.
 fn dealt(given: [Int], faces: Int) -> List<Int> {
   total = given.sum()

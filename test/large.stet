@@ -113,6 +113,24 @@ fn rounds_in_time() -> Bool {
     and more == List.filled_by(length, at => if at < 99_999 { 1.0 / 99_999.0 } else { 0.0 })
 }
 
+// The first player has 2,000,001 actions, which all pay nothing.
+fn crowd(is_over: Bool) -> Turn<Bool> {
+  if is_over { return :payoff(0.0) }
+
+  actions = List.filled_by(2_000_001, index => Action { name: "{index}", next: true })
+  :decision(Decision { player: :first, view: "crowd", actions })
+}
+
+// Each action but the first has under a millionth of the one face, and the first has none of it.
+fn unplayed_stays_unplayed() -> Bool {
+  weighted = Strategy.new(Game.new(false, crowd), :first, (_, action) => {
+    if action == "0" { 0.0 } else { 1.0 }
+  })
+
+  rounded = weighted.rounded(1)
+  rounded.probability("crowd", "0") == 0.0 and rounded.probability("crowd", "1") == 1.0
+}
+
 fn main() -> u8 {
   dice = timed("liar's dice", () => Game.new(Dice { faces: 6 }, liars_dice))
   deep = timed("corridor", () => Game.new(0, corridor, max_depth: length))
@@ -128,6 +146,7 @@ fn main() -> u8 {
     leaks_add_up("corridor", deep),
     leaks_add_up("market", wide),
     rounds_in_time(),
+    unplayed_stays_unplayed(),
   ]
 
   failed = checks.find(false) else return 0
