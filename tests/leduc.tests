@@ -3,6 +3,7 @@
 // two rounds of betting. A pair wins, or else the higher card.
 
 import hidden_strategies { Action, Decision, Game, Matchup, Outcome, Player, Solver, Turn, solve }
+import ./saving { reloaded }
 
 data Hand {
   // The first player's, the second player's and the shared one, as far as they've been dealt.
@@ -107,4 +108,15 @@ test "every roll has one action at every view of a rounded average" {
       expect average.rounded(faces).mixes().all((_, mix) => mix.values().sum().is_near(1.0, 1e-15))
     }
   }
+}
+
+test "saved averages come back exactly, and are measured the same" {
+  game = Game.new(Hand {}, rules)
+  report = solve(game, 1000)
+  first = reloaded(game, report.first)
+  second = reloaded(game, report.second)
+  expect first.mixes() == report.first.mixes() and second.mixes() == report.second.mixes()
+  expect first.best_response().value == report.against_first.value
+  expect second.best_response().value == report.against_second.value
+  expect Matchup.new(first, second).value == report.value
 }

@@ -1,12 +1,12 @@
 // Strategies that are rounded to the faces of a die.
 
-import hidden_strategies { BadDie, Matchup, Player, Strategy, solve }
+import hidden_strategies { BadDie, Game, Matchup, Player, Strategy, solve }
 import ../src/trees { Tree }
 import ./matchups { bluffing }
 import ./plain { winnings }
 import ./random_games { random_game }
 
-fn shares(strategy: Strategy, view: Str) -> List<F64> { strategy.mixes()[view].values() }
+pub fn shares(strategy: Strategy, view: Str) -> List<F64> { strategy.mixes()[view].values() }
 
 test "the first game costs nothing to play with 6 faces" {
   report = solve(bluffing().game(), 10_000)
@@ -42,9 +42,12 @@ test "with 1 face, nobody bluffs or folds to a bet" {
 }
 
 // The first player has one view, "pick", where every action wins 1.
-fn picker(weights: [F64]) -> Strategy {
-  actions = List.filled_by(weights.size, at => ("{at}", Tree.pay(1.0)))
-  Strategy.new(Tree.ask(:first, "pick", actions).game(), :first, (_, action) => {
+pub fn picking(actions: Size) -> Game {
+  Tree.ask(:first, "pick", List.filled_by(actions, at => ("{at}", Tree.pay(1.0)))).game()
+}
+
+pub fn picker(weights: [F64]) -> Strategy {
+  Strategy.new(picking(weights.size), :first, (_, action) => {
     weights[action.to_int() else panic("an action is named by its place")]
   })
 }
