@@ -6,7 +6,7 @@ import ./src/game { Game }
 import ./src/matchup { Matchup }
 import ./src/rules { Decision, Turn }
 import ./src/solver { Solver }
-import ./src/strategy { Strategy }
+import ./src/strategy { Strategy, saved_weights_are_probabilities }
 import ./src/walk { gives, is_play }
 import ./src/weights { is_distribution }
 
@@ -46,6 +46,23 @@ pub fn a_matchup_agrees_with_its_report(solver: Solver) -> ProofOnly<Bool> {
   forward = Matchup.new(report.first, report.second)
   backward = Matchup.new(report.second, report.first)
   proof_only(identical(forward.value, report.value) and identical(backward.value, report.value))
+}
+
+// Any strategy can be built again from its probabilities, and then has them at every view, bit for
+// bit.
+pub fn saving_changes_nothing(
+  game: Game,
+  original: Strategy,
+  saved: fn(Str, Str) -> F64,
+  view: Str,
+) -> ProofOnly<Bool> {
+  claim if original.is_for(game) and original.is_saved_in(saved) { succeeds and result }
+
+  proof if original.is_saved_in(saved) { saved_weights_are_probabilities(original, saved) }
+  rebuilt = Strategy.new(game, original.player, saved)
+  before = original.mix(view) else return proof_only(rebuilt.mix(view) is none)
+  after = rebuilt.mix(view) else return proof_only(false)
+  proof_only(after.keys() == before.keys() and identical(after.values(), before.values()))
 }
 
 // At any view, a rounded strategy has the same actions in the same order, and they add up to 1. It

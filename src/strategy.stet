@@ -9,6 +9,8 @@ import ./rules { Player }
 import ./side { Side, first_move, no_move }
 import ./weights
 
+part proofs/strategy
+
 // It holds one probability for each of the player's moves. So it has nowhere to keep one for an
 // illegal action, or a second one for a look-alike situation.
 pub type Strategy {
@@ -31,6 +33,18 @@ BadWeights is Shown {
 // each action is played in proportion to its weight.
 pub fn Strategy.new(game: Game, player: Player, weight: fn(Str, Str) -> F64) -> Strategy
     fails BadWeights {
+  spec side = game.side(player)
+  claim if succeeds { result.player == player and result.is_for(game) }
+
+  // A view's weights that are already probabilities are accepted, and kept bit for bit.
+  claim if fails {
+    any i in 0..side.situations.size { not weights.is_distribution(weights_at(side, i, weight)) }
+  }
+
+  claim if succeeds {
+    every i in 0..side.situations.size { keeps_weights(side, i, weight, result.probabilities) }
+  }
+
   var probabilities: List<F64> = [1.0]  // This one is for no_move.
   situations = game.side(player).situations
   for index in 0..situations.size {
@@ -41,8 +55,11 @@ pub fn Strategy.new(game: Game, player: Player, weight: fn(Str, Str) -> F64) -> 
       weights.is_distribution(situations.value_at(i).part_of(probabilities))
     }
 
+    invariant every i in 0..index { keeps_weights(side, i, weight, probabilities) }
+
     view = situations.key_at(index)
     given = situations.value_at(index).actions.map(action => weight(view, action))
+    prove identical(given, weights_at(side, index, weight))
     spec before = probabilities
     shares = weights.shares(given) else fail BadWeights { view }
     spec added = shares
@@ -57,6 +74,27 @@ pub fn Strategy.new(game: Game, player: Player, weight: fn(Str, Str) -> F64) -> 
   }
 
   Strategy { game, player, probabilities }
+}
+
+spec fn weights_at(side: Side, index: Int, weight: fn(Str, Str) -> F64) -> [F64] {
+  require 0 <= index < side.situations.size
+
+  view = side.situations.key_at(index)
+  side.situations.value_at(index).actions.keys().map(action => weight(view, action))
+}
+
+spec fn keeps_weights(
+  side: Side,
+  index: Int,
+  weight: fn(Str, Str) -> F64,
+  probabilities: [F64],
+) -> Bool {
+  require 0 <= index < side.situations.size
+
+  given = weights_at(side, index, weight)
+  if weights.is_distribution(given) {
+    identical(side.situations.value_at(index).part_of(probabilities), given)
+  }
 }
 
 // Returns the view of each situation in which the player decides.
@@ -114,6 +152,15 @@ pub fn Strategy.probability(self, view: Str, action: Str) -> F64? {
   situation = try @game.side(@player).situations.get(view)
   move = situation.move_of(action) else return 0.0
   @probabilities[move]
+}
+
+// The function gives this strategy's probability for each legal action, as a saved copy would.
+pub spec fn Strategy.is_saved_in(self, weight: fn(Str, Str) -> F64) -> Bool {
+  every view, situation in @game.side(@player).situations {
+    every action in situation.actions {
+      @probability(view, action) is some(share) and identical(weight(view, action), share)
+    }
+  }
 }
 
 pub spec fn Strategy.is_legal(self, view: Str, action: Str) -> Bool {

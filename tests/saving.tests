@@ -1,8 +1,10 @@
 // A strategy that's saved, and built again with its probabilities as the weights.
 
-import hidden_strategies { Game, Strategy }
+import hidden_strategies { Game, Player, Strategy, solve }
 import json
+import random
 import ./plain { Table }
+import ./random_games { random_game }
 import ./rounding { picker, picking, shares }
 
 // This is README.md's way to do it.
@@ -33,4 +35,31 @@ test "every way to share 10 faces among three actions comes back exactly" {
 test "saving a strategy doesn't change how it's rounded" {
   twenty = picker([0.0, 13.0, 7.0]).rounded(20)
   expect shares(each(twenty, reloaded(picking(3), twenty)).rounded(10), "pick") == [0.0, 0.7, 0.3]
+}
+
+fn bits(strategy: Strategy) -> List<u64> {
+  strategy.mixes().values().flat_map(mix => mix.values().map(share => share.bits()))
+}
+
+test "every kind of strategy comes back bit for bit" (seed: u32, iterations: u8, player: Player) {
+  var rng = random.new(seed)
+  game = random_game(seed).game()
+  report = solve(game, iterations % 16)
+  average = if player is :first { report.first } else { report.second }
+  scales = [-0.0, 5e-324, 1e-310, 1e-17, 1.0, 1.0, 1e300]
+  own = Strategy.new(game, player, (_, action) => {
+    if action == "action 0" { 1.0 } else { rng.float() * scales[rng.below(scales.size)] }
+  })
+
+  for strategy in [average, average.best_response().strategy, own] {
+    rounded = strategy.rounded(1 + rng.below(1_000_000))
+    expect bits(reloaded(game, strategy)) == bits(strategy)
+    expect bits(reloaded(game, rounded)) == bits(rounded)
+  }
+}
+
+test "a wide view comes back bit for bit, though its total is further from 1" {
+  game = picking(each(7, 1000, 30_000))
+  even = solve(game, 0).first
+  expect bits(reloaded(game, even)) == bits(even)
 }
