@@ -18,6 +18,7 @@ None.
 12. No worth uses a secret that the player can't see.
 13. Every rounded probability is a whole number of faces, less than one face from the original. So an action that was never played still isn't.
 14. Rounding a rounded strategy to the same die changes nothing.
+15. Saving a strategy and building it again changes no probability, bit for bit.
 
 ## Other rules that a user would notice
 - A game in which a player forgets an earlier view or action is refused, even one with no secrets, since its gap could be wrong.
@@ -35,6 +36,7 @@ None.
 - Batches are calls on one solver. There's no format to save one in.
 - One iteration updates the first player and then the second. Iteration t counts t times in the average.
 - An average strategy is even before any iteration, and in a situation that the player's own play has never led to, however bad some actions are there.
+- `Strategy.new` keeps a view's weights as they are if none is above 1 and they add up to 1, give or take 2e-15 times the number of actions, as any strategy's do. Chance's weights are always divided by their total.
 - A best response picks one action for each view, and the first of those that tie after rounding. All actions tie at a view that the other strategy never leads to.
 - Leaks are ranked as they come out after rounding, so two that are equal on paper may come in either order.
 - Two games count as one if they have the same views and actions in the same order, each view after the same move, and exactly the same total probability and payoff after each pair of last moves, found in the same order. So rules that were rewritten may give a different game, if only by rounding.

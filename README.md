@@ -112,6 +112,26 @@ than a balanced one by more than the gap. Some papers call half of it the exploi
 Liar's dice with one die each has about 295,000 positions and 24,576 situations. It takes about 0.1 s
 to build and 1.3 ms for an iteration, and 300 iterations bring its gap to 0.002.
 
+## Saving a strategy
+Save its `mixes()`, and give those numbers to `Strategy.new` as the weights, for the same game and
+player. Any kind of strategy then has exactly its old probabilities, bit for bit. Use a format that
+keeps every digit, as Stet's JSON does. To try it on the first game, add `import json`, import
+`Strategy` too, and give it this `main`.
+
+```stet
+fn main() {
+  game = Game.new(State.start, rules)
+  original = solve(game, 10_000).first
+  text = json.encode(original.mixes())  // Keep this wherever you like.
+
+  saved = json.decode<Map<Text, Map<Text, F64>>>(text)
+  again = Strategy.new(game, :first, (view, action) => saved[view][action])
+  Console.print("unchanged: {again.mixes() == original.mixes()}")
+}
+```
+
+It prints `unchanged: true`. The lookup panics if the game has a view or an action that wasn't saved.
+
 ## Matchups
 `Matchup.new(one, other)` takes a strategy for each player, in either order. Each may be an average,
 a best response or your own. This program finds the worst leak of a hand-written strategy for the
@@ -276,6 +296,8 @@ The proofs share these limits.
   has a probability of 0.
 - Each view's probabilities are between 0 and 1, and add up to 1, give or take 2e-15 times the number
   of actions. `mix`, `mixes` and `probability` give the same numbers.
+- A strategy that's built from another's probabilities, for the same game and player, is accepted, and
+  has exactly those probabilities, bit for bit.
 - Any series of batches leaves a solver exactly as one run of the same length does, bit for bit.
 - A report has the solver's averages and a best response to each, and its gap is the sum of the
   responses' values.
@@ -331,7 +353,8 @@ The proofs share these limits.
 - That no number in a matchup is NaN or infinite, with weights from 5e-324 to 1e300 and payoffs up to
   1e270.
 - That a game that's built twice counts as one game.
-- That `Strategy.new` plays each action in proportion to its weight, and when it fails.
+- That `Strategy.new` plays other weights in proportion, and fails for just the bad ones.
+- That a strategy's probabilities come through JSON unchanged.
 - That small whole weights and thousandths get the faces that exact fractions give, ties included, and
   that rounding's check always passes.
 - That the message of a refusal, a mismatch or a bad die is right, and that a failure of your rules is

@@ -61,7 +61,7 @@ pub fn Strategy.new(game: Game, player: Player, weight: fn(Str, Str) -> F64) -> 
     given = situations.value_at(index).actions.map(action => weight(view, action))
     prove identical(given, weights_at(side, index, weight))
     spec before = probabilities
-    shares = weights.shares(given) else fail BadWeights { view }
+    shares = weights.as_probabilities(given) else fail BadWeights { view }
     spec added = shares
     probabilities.append(shares)
     prove identical(situations.value_at(index).part_of(probabilities), added)

@@ -19,6 +19,22 @@ pub fn shares(weights: [F64]) -> List<F64>? {
   found
 }
 
+// Like shares, but weights that are already probabilities stay as they are, since dividing them
+// again could change their last digits. It allows all the rounding that a strategy may have.
+pub fn as_probabilities(take weights: List<F64>) -> List<F64>? {
+  claim (result is not none) == can_share(old weights)
+  claim if result is some(found) { is_distribution(found) and found.size == (old weights).size }
+  claim if is_distribution(old weights) { result is some(found) and identical(found, old weights) }
+
+  if weights.all(weight => 0.0 <= weight <= 1.0)
+      and (weights.sum() - 1.0).abs() <= F64(weights.size) * 2e-15 {
+    proof scaled_total(weights)
+    return weights
+  }
+
+  shares(weights)
+}
+
 // Like normalize, for weights of any size. Scaling the largest to 1 keeps their total far from both
 // 0 and infinity.
 pub fn scale_and_normalize(edit weights: [F64]) {
