@@ -1,0 +1,60 @@
+// A view that's too rare for F64 has no worths, and never wrong ones.
+
+import hidden_strategies { Appraisal, Game, Matchup, Player, Strategy }
+import ../src/trees { Tree }
+
+fn prize() -> Tree {
+  :ask(:first, "prize", [("small", :pay(1.3)), ("large", :pay(1.7))])
+}
+
+fn by_chance(weight: F64) -> Game { Tree.draw([(1.0, :pay(0.0)), (weight, prize())]).game() }
+
+// At each of these views, nine of the player's actions end the game, and the tenth goes on.
+fn after_views(player: Player, views: Int) -> Game {
+  var tree = prize()
+  for at in 0..views {
+    var actions = List.filled_by(9, action => ("{action}", Tree.pay(0.0)))
+    actions.push(("on", tree))
+    tree = :ask(player, "{at}", actions)
+  }
+
+  tree.game()
+}
+
+fn even(game: Game, player: Player) -> Strategy { Strategy.new(game, player, (_, _) => 1.0) }
+
+fn evenly(game: Game) -> Matchup { Matchup.new(even(game, :first), even(game, :second)) }
+
+fn at_prize(game: Game) -> Appraisal {
+  evenly(game).at(:first, "prize") else panic("the player has this view")
+}
+
+fn is_right(found: Appraisal) -> Bool {
+  found.worths["small"].is_near(1.3, 1e-12)
+    and found.worths["large"].is_near(1.7, 1e-12)
+    and found.loss is some(loss)
+    and loss.is_near(0.2, 1e-12)
+}
+
+fn missing(view: Str) -> Appraisal {
+  Appraisal { view, frequency: 0.0, worths: Map(), best_worths: Map(), loss: none, leak: 0.0 }
+}
+
+expect is_right(at_prize(by_chance(each(1e-299, 1e-300))))
+
+test "a view that chance leads to less than 1e-300 of the time is ranked, with no worths" {
+  game = by_chance(each(9.99e-301, 1e-301, 1e-323, 5e-324))
+  expect at_prize(game) == missing("prize") and evenly(game).ranking(:first) == [missing("prize")]
+}
+
+test "such a view's payoffs still count in values and best responses" {
+  game = by_chance(1e-301)
+  expect (evenly(game).value / 1.5e-301).is_near(1.0, 1e-12)
+  expect even(game, :second).best_response().strategy.probability("prize", "large") == 1.0
+}
+
+test "the opponent's play counts toward the limit, and the player's own doesn't" {
+  expect is_right(at_prize(after_views(:second, 299)))
+  expect at_prize(after_views(:second, 323)) == missing("prize")
+  expect is_right(at_prize(after_views(:first, 323)))
+}
