@@ -52,10 +52,11 @@ pub data Moves {
   best_values: [F64],
 }
 
-// There are worths unless the arrival is 0, and each is its own move's value for one visit.
+// There are worths unless the arrival is under 1e-300, and each is its own move's value for one
+// visit.
 internal spec fn Appraisal.is_from(self, moves: Moves, situation: Situation, arrival: F64) -> Bool {
-  loss = @loss else return arrival <= 0.0
-  not arrival <= 0.0
+  loss = @loss else return arrival < 1e-300
+  not arrival < 1e-300
     and are_per_visit(@worths.values(), situation.part_of(moves.values), arrival)
     and are_per_visit(@best_worths.values(), situation.part_of(moves.best_values), arrival)
     and is_loss(loss, situation.part_of(moves.probabilities), @best_worths.values())

@@ -1,7 +1,10 @@
 // A view that's too rare for F64 has no worths, and never wrong ones.
 
 import hidden_strategies { Appraisal, Game, Matchup, Player, Strategy }
+import random
 import ../src/trees { Tree }
+import ./plain { spots }
+import ./random_games { random_game }
 
 fn prize() -> Tree {
   :ask(:first, "prize", [("small", :pay(1.3)), ("large", :pay(1.7))])
@@ -57,4 +60,46 @@ test "the opponent's play counts toward the limit, and the player's own doesn't"
   expect is_right(at_prize(after_views(:second, 299)))
   expect at_prize(after_views(:second, 323)) == missing("prize")
   expect is_right(at_prize(after_views(:first, 323)))
+}
+
+test "however rare a view is, its numbers are right, or it's under the limit and has none" (
+  seed: u32,
+  player: Player,
+) {
+  // Chance and the opponent share a rarity from 1e-295 to 1e-325, and the player adds their own.
+  var rng = random.new(seed)
+  digits = 295.0 + rng.float() * (if rng.chance(0.5) { 6.0 } else { 30.0 })
+  chance_digits = digits * (0.1 + 0.8 * rng.float())
+  odds = 0.1.pow(chance_digits)
+  slips = 0.1.pow(digits - chance_digits)
+  strays = [1.0, 1e-200, 0.0][rng.below(3)]
+
+  tree = random_game(seed)
+  door = Tree.ask(player, "door", [("out", :pay(0.0)), ("in", tree)])
+  gate = Tree.ask(player.opponent(), "gate", [("out", :pay(0.0)), ("in", door)])
+  game = Tree.draw([(1.0, :pay(0.0)), (odds, gate)]).game()
+  rare = Matchup.new(
+    Strategy.new(game, player, (_, action) => if action == "in" { strays } else { 1.0 }),
+    Strategy.new(game, player.opponent(), (_, action) => if action == "in" { slips } else { 1.0 }),
+  )
+
+  all = spots(
+    tree,
+    player,
+    even(tree.game(), player).mixes(),
+    even(tree.game(), player.opponent()).mixes(),
+  )
+  for common in evenly(tree.game()).ranking(player) {
+    found = rare.at(player, common.view) else panic("the player has this view")
+    if found.loss is some(loss) {
+      expect common.worths.all((action, worth) => found.worths[action].is_near(worth, 1e-12))
+      expect common.best_worths.all(
+        (action, best) => found.best_worths[action].is_near(best, 1e-12)
+      )
+      expect common.loss is some(usual) and loss.is_near(usual, 1e-12)
+    }
+
+    luck = all.filter(spot => spot.view == common.view).sum(spot => spot.luck)
+    expect (found == missing(common.view)) == (luck * odds * slips < 1e-300)
+  }
 }
