@@ -13,7 +13,7 @@ None.
 7. A game is accepted only if no play is longer than `max_depth`, and no game within both limits is refused for its size.
 8. The limits change nothing for a game within them: it gets the same strategies, values and refusals whatever they are.
 9. Every play's payoff counts in a report, however large the game is.
-10. In a matchup, a player's leaks add up to what they'd gain by switching to the best response, apart from rounding. So for a report's strategies, both players' leaks add up to the gap.
+10. In a matchup, a player's leaks add up to what they'd gain by switching to the best response, apart from rounding, which includes the leaks of views that are too rare to have worths. So for a report's strategies, both players' leaks add up to the gap.
 11. No loss or leak is below 0, and no number in a matchup is NaN or infinite.
 12. No worth uses a secret that the player can't see.
 13. Every rounded probability is a whole number of faces, less than one face from the original. So an action that was never played still isn't.

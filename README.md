@@ -215,8 +215,13 @@ So for a report's strategies, both players' leaks add up to the gap.
   worths and its loss. They say what to do after straying.
 - A view that the opponent never leads to has a frequency and a leak of 0 too, but both Maps are
   empty, and its `loss` is none.
-- A rare view's worths are as accurate as a common one's, until a play's probability, or that times
-  its payoff, falls under 1e-300. **They may then be rough or missing,** and so may its loss and leak.
+- **The same goes for a view if the probability that chance and the opponent lead to it comes out
+  under 1e-300,** since its numbers could be wrong. The player's own play doesn't count toward that
+  limit. The view is still in the ranking, and its payoffs still count in values and best responses.
+  The leak that's dropped counts as rounding.
+- Any other view's worths are as accurate as a common one's, until a play's probability, or that
+  times its payoff, falls under 1e-300. **So with tiny payoffs they may still be rough,** and so may
+  its loss and leak.
 
 `Matchup.new` fails with a `Mismatch`, which you can print. It's `:same_player(player)` if both
 strategies are one player's, or else `:different_games` if their games differ. A game that's built
@@ -313,6 +318,8 @@ The proofs share these limits.
 - Each of a player's views has an appraisal, and no other view does. Its worths and best worths are
   for just the legal actions, in order. Or else it has no worths, no loss, and a frequency and a leak
   of 0.
+- A view has no worths just when the probability that chance and the opponent lead to it comes out
+  under 1e-300.
 - No loss or leak is below 0, no frequency is above 1, and a leak is the frequency times the loss.
 - No part of a game is left out of the numbers, however large it is.
 - Best worths can't use a secret: they come from picking one action for each view. After any action,
@@ -346,8 +353,8 @@ The proofs share these limits.
 - That the numbers in reports and matchups are those of playing the game out, apart from rounding.
   Small random games are compared with trying every plan. Rare outcomes and actions, and a game of
   270,400 plays, are compared with calculations by hand.
-- That a view lacks worths only if the opponent never leads to it, or it's too rare, and that a rare
-  view's worths are accurate.
+- That the probability of being led to a rare view is worked out right, and that its worths are
+  accurate if it has any.
 - That leaks add up to the best response's gain, and that it picks an action with the largest best
   worth.
 - That no number in a matchup is NaN or infinite, with weights from 5e-324 to 1e300 and payoffs up to

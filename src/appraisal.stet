@@ -3,8 +3,8 @@
 import ./side { Side, Situation }
 import ./weights { are_probabilities }
 
-// Winnings are counted for the player who decides at the view. If the opponent never leads to it,
-// both Maps are empty and there's no loss.
+// Winnings are counted for the player who decides at the view. If chance and the opponent lead to
+// it with a probability under 1e-300, or never, both Maps are empty and there's no loss.
 pub data Appraisal {
   view: Text,
   // The probability that a play comes to the view.
@@ -79,6 +79,9 @@ spec fn shortfall(mix: [F64], worths: [F64], largest: F64) -> F64 {
   shortfall(mix, worths[..last], largest) + (mix.get(last) else 0.0) * (largest - worth)
 }
 
+// F64 starts to drop digits a little under this, so a rarer view's worths could be far off.
+const min_arrival = 1e-300
+
 // `arrival` is how likely chance and the opponent are to lead to the situation.
 pub fn Moves.appraise(self, view: Str, situation: Situation, arrival: F64) -> Appraisal {
   claim result.is_from(self, situation, arrival)
@@ -86,7 +89,7 @@ pub fn Moves.appraise(self, view: Str, situation: Situation, arrival: F64) -> Ap
     result.fits(view, situation)
   }
 
-  if arrival <= 0.0 {
+  if arrival < min_arrival {
     return Appraisal {
       view,
       frequency: 0.0,
