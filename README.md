@@ -82,9 +82,13 @@ It also refuses a game that passes one of its two limits.
 | `max_depth` | 1,000 | The steps of one play. Each action and each chance outcome is a step. | `:too_deep` |
 | `max_positions` | None | The positions of the whole game. | `:too_many_positions` |
 
-So a play that never ends is refused, and the message shows how it starts. If your plays really are
-longer, give a larger number, as in `Game.new(start, rules, max_depth: 200_000)`. Neither limit bounds
-the size of one state or view, so large ones can still fill memory.
+So a play that never ends is refused if memory lasts, and the message shows how it starts. If your
+plays really are longer, give a larger number, as in `Game.new(start, rules, max_depth: 200_000)`.
+
+**A game that's both endless and wide may fill memory before it's refused.** Memory grows with depth
+times actions times a state's size, and neither limit bounds the size of one state or view. A smaller
+`max_depth` finds the slip: a bargaining game with 1,000 prices took 7.9 GB to be refused, and 30 MB
+with a limit of 50.
 
 ## Solving it
 | Call | What it does |
@@ -370,5 +374,6 @@ The proofs share these limits.
 
 **The arithmetic is in F64.**
 - Values and gaps are good to about 15 digits of the largest payoff at best, and a gap of 0 may come
-  out below 0. With payoffs near 1e15, a gap can be off by 0.1 or more.
+  out below 0. So a huge amount that's added to every payoff blurs the gap: with payoffs near 1e15, it
+  can be off by 0.1 or more.
 - A probability under about 1e-323 rounds to 0. What follows it is still checked, but pays nothing.
