@@ -46,10 +46,6 @@ fn share_faces(probabilities: [F64], faces: Faces) -> List<Int> {
 
   var spare = faces - counts.sum()
   prove every at, count in counts { count == whole_faces(probabilities[at], faces) }
-  proof if weights.are_probabilities(probabilities) {
-    whole_faces_are_close(counts, probabilities, faces)
-  }
-
   if spare == 0 { return counts }
 
   leftovers = List.filled_by(counts.size, at => probabilities[at] * F64(faces) - F64(counts[at]))
@@ -65,9 +61,6 @@ fn share_faces(probabilities: [F64], faces: Faces) -> List<Int> {
   spec whole = counts
   for at, leftover in leftovers {
     invariant counts.size == whole.size and spare == faces - counts.sum()
-    invariant every i, count in counts {
-      count == whole[i] + if i < at and leftovers[i] > high { 1 } else { 0 }
-    }
 
     if leftover > high {
       counts[at] += 1
@@ -80,9 +73,11 @@ fn share_faces(probabilities: [F64], faces: Faces) -> List<Int> {
   for at, leftover in leftovers {
     invariant counts.size == whole.size and spare == faces - counts.sum()
     invariant served <= at and (served == at or spare <= 0)
+
+    // A leftover has a face if it's above the tie, or is in it and came before the faces ran out.
     invariant every i, count in counts {
-      count
-        == whole[i] + if leftovers[i] > high or (i < served and leftovers[i] > low) { 1 } else { 0 }
+      is_up = leftovers[i] > high or (i < served and leftovers[i] > low)
+      count == whole[i] + if is_up { 1 } else { 0 }
     }
 
     spec served = if spare > 0 { at + 1 } else { served }

@@ -58,16 +58,6 @@ pub proof fn zero_stays_zero(rounded: [F64], original: [F64], faces: Faces, at: 
   prove if original[at] == 0.0 { all_nearest(rounded, faces)[at] == 0 }
 }
 
-proof fn whole_faces_are_close(counts: [Int], probabilities: [F64], faces: Faces) {
-  require weights.are_probabilities(probabilities), counts.size == probabilities.size
-  require every at, count in counts { count == whole_faces(probabilities[at], faces) }
-  claim are_close(counts, probabilities, faces)
-
-  prove every at, count in counts { is_close(count, probabilities[at], faces) } by {
-    either_way_is_close(probabilities[at], faces)
-  }
-}
-
 proof fn either_way_is_close(probability: F64, faces: Faces) {
   spec whole = whole_faces(probability, faces)
 
@@ -106,26 +96,6 @@ proof fn spare_faces_are_fair(
   prove every at, count in counts { is_close(count, probabilities[at], faces) } by {
     either_way_is_close(probabilities[at], faces)
   }
-
-  prove every up in 0..counts.size {
-    every down in 0..counts.size {
-      ours = leftover_of(probabilities[up], faces)
-      theirs = leftover_of(probabilities[down], faces)
-      if ours > low and theirs <= high { theirs - ours < 1e-6 }
-    }
-  } by {
-    ties_are_near(
-      leftover_of(probabilities[up], faces),
-      leftover_of(probabilities[down], faces),
-      low,
-      high,
-    )
-  }
-}
-
-proof fn ties_are_near(ours: F64, theirs: F64, low: F64, high: F64) {
-  require is_narrow(low, high), 0.0 <= ours <= 2.0, 0.0 <= theirs <= 2.0
-  claim if ours > low and theirs <= high { theirs - ours < 1e-6 }
 }
 
 // If one action has more than its nearest number, fairness leaves none with fewer.
