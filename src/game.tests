@@ -1,4 +1,4 @@
-import ./trees { Tree, pennies, turn }
+import ../tests/helpers/trees { Tree, pennies, turn }
 
 fn choice(player: Player, view: Str, names: [Str]) -> Tree {
   :ask(player, view, names.map(name => (Text(name), Tree.pay(0.0))))

@@ -1,4 +1,4 @@
-import ./trees { Tree, pennies }
+import ../tests/helpers/trees { Tree, pennies }
 
 fn heads(solver: Solver, player: Player) -> F64 {
   view = if player is :first { "hide" } else { "guess" }

@@ -1,4 +1,4 @@
-import ./trees { Tree, pennies }
+import ../tests/helpers/trees { Tree, pennies }
 
 fn hider(heads: F64, tails: F64) -> Strategy {
   Strategy.new(pennies(1.0).game(), :first, (_, action) => if action == "heads" {

@@ -1,6 +1,6 @@
 import hidden_strategies { Player, Strategy, solve }
-import ./plain { legal_actions, most_winnings, winnings }
-import ./random_games { random_game }
+import ./helpers/plain { legal_actions, most_winnings, winnings }
+import ./helpers/random_games { random_game }
 
 test "a report's values are those that trying every plan finds" (seed: u32, iterations: u8) {
   tree = random_game(seed, max_views: 6)

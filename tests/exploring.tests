@@ -2,8 +2,8 @@
 
 import hidden_strategies { BadDecision, Conflict, Game, Player, Problem, Refusal, Step, solve }
 import random
-import ../src/trees { Tree, turn }
-import ./random_games { random_game }
+import ./helpers/trees { Tree, turn }
+import ./helpers/random_games { random_game }
 
 // A position, with every view that each player had and every action that they took on the way.
 data Stop { tree: Tree, path: List<Step> = [], pasts: [List<(Text, Text)>; 2] = [[], []] }

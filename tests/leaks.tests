@@ -2,9 +2,9 @@
 
 import hidden_strategies { Game, Matchup, Player, Strategy, solve }
 import random
-import ../src/trees { Tree }
-import ./plain { after_action, most_winnings, spots, winnings }
-import ./random_games { random_game }
+import ./helpers/trees { Tree }
+import ./helpers/plain { after_action, most_winnings, spots, winnings }
+import ./helpers/random_games { random_game }
 
 // Every action but the first is often never played, so each player avoids some views.
 fn drawn(game: Game, player: Player, seed: u32, weights: [F64] = [0.0, 0.3, 1.0, 2.0]) -> Strategy {

@@ -1,7 +1,7 @@
 import hidden_strategies { Player, Solver, solve }
-import ../src/trees { Tree, pennies }
-import ./plain { train }
-import ./random_games { random_game }
+import ./helpers/trees { Tree, pennies }
+import ./helpers/plain { train }
+import ./helpers/random_games { random_game }
 
 test "the averages are those of CFR+ on the game's tree" (seed: u32, iterations: u8) {
   tree = random_game(seed)

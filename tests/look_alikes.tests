@@ -1,7 +1,7 @@
 // Views and names are compared whole and exactly, however long they are or alike they seem.
 
 import hidden_strategies { BadDecision, Player, Refusal, solve }
-import ../src/trees { Tree }
+import ./helpers/trees { Tree }
 
 // Returns two texts that a shortened or tidied copy would confuse.
 fn near_twins() -> (Text, Text) {

@@ -1,8 +1,8 @@
 // Small matchups, worked out by hand.
 
 import hidden_strategies { Appraisal, Game, Matchup, Player, Strategy, solve }
-import ../src/trees { Tree, turn }
-import ./random_games { random_game }
+import ./helpers/trees { Tree, turn }
+import ./helpers/random_games { random_game }
 
 // README.md's first game.
 pub fn bluffing(stake: F64 = 2.0, high_weight: F64 = 1.0, is_fold_first: Bool = false) -> Tree {

@@ -1,7 +1,7 @@
 // A branch counts however unlikely it is, since its payoff may be just as large.
 
 import hidden_strategies { Refusal, Step, Strategy, solve }
-import ../src/trees { Tree }
+import ./helpers/trees { Tree }
 
 fn rarely(weight: F64, tree: Tree) -> Tree { :draw([(1.0, :pay(0.0)), (weight, tree)]) }
 

@@ -1,6 +1,6 @@
 import hidden_strategies { Player }
 import random
-import ../src/trees { Tree }
+import ./helpers/trees { Tree }
 
 // Makes a small tree whose views and actions are picked from so few that they often clash.
 fn careless_tree(edit rng: random.Rng, depth: Int) -> Tree {

@@ -1,10 +1,10 @@
 // Strategies that are rounded to the faces of a die.
 
 import hidden_strategies { BadDie, Game, Matchup, Player, Strategy, solve }
-import ../src/trees { Tree }
+import ./helpers/trees { Tree }
 import ./matchups { bluffing }
-import ./plain { winnings }
-import ./random_games { random_game }
+import ./helpers/plain { winnings }
+import ./helpers/random_games { random_game }
 
 pub fn shares(strategy: Strategy, view: Str) -> List<F64> { strategy.mixes()[view].values() }
 

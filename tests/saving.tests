@@ -3,8 +3,8 @@
 import hidden_strategies { Game, Player, Strategy, solve }
 import json
 import random
-import ./plain { Table }
-import ./random_games { random_game }
+import ./helpers/plain { Table }
+import ./helpers/random_games { random_game }
 import ./rounding { picker, picking, shares }
 
 // This is README.md's way to do it.

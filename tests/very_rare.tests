@@ -2,9 +2,9 @@
 
 import hidden_strategies { Appraisal, Game, Matchup, Player, Strategy }
 import random
-import ../src/trees { Tree }
-import ./plain { spots }
-import ./random_games { random_game }
+import ./helpers/trees { Tree }
+import ./helpers/plain { spots }
+import ./helpers/random_games { random_game }
 
 fn prize() -> Tree {
   :ask(:first, "prize", [("small", :pay(1.3)), ("large", :pay(1.7))])

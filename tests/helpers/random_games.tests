@@ -2,7 +2,7 @@
 
 import hidden_strategies { Player }
 import random
-import ../src/trees { Tree }
+import ./trees { Tree }
 
 type Maker {
   rng: random.Rng,

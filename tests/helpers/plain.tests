@@ -1,7 +1,7 @@
 // Slow, textbook versions that walk the game's tree. They share no code with the package.
 
 import hidden_strategies { Player }
-import ../src/trees { Tree }
+import ./trees { Tree }
 
 // A number for each of a player's views and each of its actions.
 pub type Table = Map<Text, Map<Text, F64>>

@@ -1,7 +1,7 @@
 // Lets a test write a game out as a tree.
 
-import ./game { Game }
-import ./rules { Action, Decision, Outcome, Player, Turn }
+import ../../src/game { Game }
+import ../../src/rules { Action, Decision, Outcome, Player, Turn }
 
 pub type Tree = pay(F64) | draw(List<(F64, Tree)>) | ask(Player, Text, List<(Text, Tree)>)
 
