@@ -1,10 +1,5 @@
-import ../tests/helpers/trees { Tree, pennies, turn }
-
-fn choice(player: Player, view: Str, names: [Str]) -> Tree {
-  :ask(player, view, names.map(name => (Text(name), Tree.pay(0.0))))
-}
-
-fn coin(heads: Tree, tails: Tree) -> Tree { :draw([(1.0, heads), (1.0, tails)]) }
+import ../tests/helpers/games { pennies }
+import ../tests/helpers/trees { Tree, coin, idle, turn }
 
 fn complaint(tree: Tree) -> Text {
   _ = tree.game() catch refusal { return "{refusal}" }
@@ -17,7 +12,7 @@ test "positions that look alike are one situation" {
 }
 
 test "the two players' views are kept apart" {
-  game = coin(choice(:first, "x", ["a"]), choice(:second, "x", ["b"])).game()
+  game = coin(idle(:first, "x", ["a"]), idle(:second, "x", ["b"])).game()
   expect game.views(:first) == ["x"] and game.views(:second) == ["x"]
 }
 
@@ -27,7 +22,7 @@ test "plays with the same last moves are merged, weighted by chance" {
 }
 
 test "a view is arrived at by chance and the opponent's play, even if nothing is paid after it" {
-  later = Tree.ask(:second, "y", [("on", coin(choice(:second, "z", ["a"]), :pay(0.0)))])
+  later = Tree.ask(:second, "y", [("on", coin(idle(:second, "z", ["a"]), :pay(0.0)))])
   asked = Tree.ask(:second, "x", [("on", coin(later, :pay(0.0))), ("stop", :pay(0.0))])
   opening = Tree.ask(:first, "start", [("on", asked), ("stop", :pay(0.0))])
   game = Tree.draw([(1.0, opening), (1.0, asked), (2.0, :pay(0.0))]).game()
@@ -37,14 +32,14 @@ test "a view is arrived at by chance and the opponent's play, even if nothing is
 }
 
 test "different actions in look-alike situations are refused, with the path to them" {
-  later = Tree.ask(:first, "go", [("on", choice(:second, "x", ["a", "c"]))])
-  expect complaint(coin(coin(:pay(0.0), choice(:second, "x", ["a", "b"])), later))
+  later = Tree.ask(:first, "go", [("on", idle(:second, "x", ["a", "c"]))])
+  expect complaint(coin(coin(:pay(0.0), idle(:second, "x", ["a", "b"])), later))
     == "after outcome 1, 'on': the second player, who sees 'x', is offered other actions in a "
       + "look-alike situation: 'a', 'b'"
 }
 
 test "a player who forgets their own action or an earlier view is refused" {
-  later = choice(:first, "later", ["a", "b"])
+  later = idle(:first, "later", ["a", "b"])
   tree = each(
     Tree.ask(:first, "start", [("left", later), ("right", later)]),
     Tree.ask(:first, "later", [("a", later), ("b", :pay(0.0))]),
@@ -54,9 +49,9 @@ test "a player who forgets their own action or an earlier view is refused" {
 }
 
 test "a decision needs actions, with different names" {
-  expect complaint(choice(:first, "x", []))
+  expect complaint(idle(:first, "x", []))
     == "at the start: the first player, who sees 'x', has no actions"
-  expect complaint(choice(:first, "x", ["a", "a"]))
+  expect complaint(idle(:first, "x", ["a", "a"]))
     == "at the start: the first player, who sees 'x', is offered 'a' twice"
 }
 
@@ -78,7 +73,7 @@ test "chance needs weights that make probabilities" {
 }
 
 test "an outcome that can't happen isn't explored" {
-  game = Tree.draw([(0.0, choice(:first, "x", [])), (1.0, :pay(1.0))]).game()
+  game = Tree.draw([(0.0, idle(:first, "x", [])), (1.0, :pay(1.0))]).game()
   expect game.views(:first).is_empty()
 }
 

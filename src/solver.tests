@@ -1,4 +1,5 @@
-import ../tests/helpers/trees { Tree, pennies }
+import ../tests/helpers/games { pennies }
+import ../tests/helpers/trees { Tree }
 
 fn heads(solver: Solver, player: Player) -> F64 {
   view = if player is :first { "hide" } else { "guess" }

@@ -1,4 +1,6 @@
-import ../tests/helpers/trees { Tree, pennies }
+import ../tests/helpers/games { pennies }
+import ../tests/helpers/strategies { even }
+import ../tests/helpers/trees { Tree, coin }
 
 fn hider(heads: F64, tails: F64) -> Strategy {
   Strategy.new(pennies(1.0).game(), :first, (_, action) => if action == "heads" {
@@ -38,7 +40,7 @@ test "a best response takes the first of the actions that tie" {
 test "a best response looks past its next move, and may still lose" {
   later = Tree.ask(:first, "later", [("blunder", :pay(-9.0)), ("escape", :pay(-1.0))])
   game = Tree.ask(:first, "start", [("stop", :pay(-2.0)), ("on", later)]).game()
-  response = Strategy.new(game, :second, (_, _) => 1.0).best_response()
+  response = even(game, :second).best_response()
   expect response.value == -1.0
   expect response.strategy.probability("start", "on") == 1.0
   expect response.strategy.probability("later", "escape") == 1.0
@@ -47,8 +49,8 @@ test "a best response looks past its next move, and may still lose" {
 test "an action keeps its payoff when a look-alike situation lists it elsewhere" {
   one = Tree.ask(:first, "x", [("good", :pay(4.0)), ("bad", :pay(0.0))])
   other = Tree.ask(:first, "x", [("bad", :pay(0.0)), ("good", :pay(2.0))])
-  game = Tree.draw([(1.0, one), (1.0, other)]).game()
-  expect Strategy.new(game, :second, (_, _) => 1.0).best_response().value == 3.0
+  game = coin(one, other).game()
+  expect even(game, :second).best_response().value == 3.0
 }
 
 test "best play values every move, even one that it doesn't make" {

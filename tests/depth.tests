@@ -3,6 +3,7 @@
 import hidden_strategies {
   Action, Decision, Game, Matchup, Outcome, Player, Problem, Refusal, Step, Turn, solve,
 }
+import ./helpers/trees { turn }
 
 type Bargain = offers(Size) | over(F64) | opening(Box<Turn<Bargain>>)
 

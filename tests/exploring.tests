@@ -2,8 +2,9 @@
 
 import hidden_strategies { BadDecision, Conflict, Game, Player, Problem, Refusal, Step, solve }
 import random
-import ./helpers/trees { Tree, turn }
 import ./helpers/random_games { random_game }
+import ./helpers/strategies { average_of }
+import ./helpers/trees { Tree, turn }
 
 // A position, with every view that each player had and every action that they took on the way.
 data Stop { tree: Tree, path: List<Step> = [], pasts: [List<(Text, Text)>; 2] = [[], []] }
@@ -152,7 +153,7 @@ test "views and actions are listed in the order that a depth-first walk finds th
   game = tree.game()
   report = solve(game, 3)
   strategy = each(
-    if player is :first { report.first } else { report.second },
+    average_of(report, player),
     if player is :first { report.against_second.strategy } else { report.against_first.strategy },
   )
   expect game.views(player) == views and strategy.views() == views

@@ -2,9 +2,10 @@
 
 import hidden_strategies { Game, Matchup, Player, Strategy, solve }
 import random
-import ./helpers/trees { Tree }
 import ./helpers/plain { after_action, most_winnings, spots, winnings }
 import ./helpers/random_games { random_game }
+import ./helpers/strategies { appraisal, even }
+import ./helpers/trees { Tree }
 
 // Every action but the first is often never played, so each player avoids some views.
 fn drawn(game: Game, player: Player, seed: u32, weights: [F64] = [0.0, 0.3, 1.0, 2.0]) -> Strategy {
@@ -27,7 +28,7 @@ test "every number is the one that walking the tree and trying every plan finds"
   all = spots(tree, player, own, other)
 
   for view, mix in own {
-    found = matchup.at(player, view) else panic("the player has this view")
+    found = appraisal(matchup, player, view)
     possible = all.filter(spot => spot.view == view and spot.luck > 0.0)
     frequency = possible.sum(spot => spot.luck * spot.own_share)
     expect found.view == view and found.frequency.is_near(frequency, 1e-12)
@@ -95,13 +96,13 @@ test "a whole game keeps its worths when chance or the opponent seldom leads to 
   gate = Tree.ask(player.opponent(), "gate", [("out", :pay(1e6)), ("in", tree)])
   game = Tree.draw([(1.0, :pay(-1e6)), (odds, gate)]).game()
   rare = Matchup.new(
-    Strategy.new(game, player, (_, _) => 1.0),
+    even(game, player),
     Strategy.new(game, player.opponent(), (_, action) => if action == "in" { slips } else { 1.0 }),
   )
 
   report = solve(tree.game(), 0)
   for common in Matchup.new(report.first, report.second).ranking(player) {
-    found = rare.at(player, common.view) else panic("the player has this view")
+    found = appraisal(rare, player, common.view)
     expect common.worths.all((action, worth) => found.worths[action].is_near(worth, 1e-12))
     expect common.best_worths.all((action, best) => found.best_worths[action].is_near(best, 1e-12))
   }

@@ -1,7 +1,8 @@
 import hidden_strategies { Player, Solver, solve }
-import ./helpers/trees { Tree, pennies }
+import ./helpers/games { pennies }
 import ./helpers/plain { train }
 import ./helpers/random_games { random_game }
+import ./helpers/trees { Tree }
 
 test "the averages are those of CFR+ on the game's tree" (seed: u32, iterations: u8) {
   tree = random_game(seed)

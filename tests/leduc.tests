@@ -3,7 +3,7 @@
 // two rounds of betting. A pair wins, or else the higher card.
 
 import hidden_strategies { Action, Decision, Game, Matchup, Outcome, Player, Solver, Turn, solve }
-import ./saving { reloaded }
+import ./helpers/strategies { reloaded }
 
 data Hand {
   // The first player's, the second player's and the shared one, as far as they've been dealt.

@@ -1,8 +1,8 @@
 // max_positions and max_depth are there to stop a game before it fills memory.
 
 import hidden_strategies { Action, Decision, Game, Player, Refusal, Turn, solve }
-import ./helpers/trees { Tree, turn }
 import ./helpers/random_games { random_game }
+import ./helpers/trees { Tree, turn }
 
 const prices = 100
 

@@ -1,8 +1,9 @@
 // Most tests stop after a few iterations. These go on for as long as a patient caller does.
 
 import hidden_strategies { Solver, solve }
-import ./helpers/trees { Tree, pennies }
+import ./helpers/games { pennies }
 import ./helpers/plain { most_winnings, train, winnings }
+import ./helpers/trees { Tree }
 
 // The gap after each number of iterations, from a separate CFR+ in Python.
 const gaps = [

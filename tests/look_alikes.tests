@@ -1,7 +1,8 @@
 // Views and names are compared whole and exactly, however long they are or alike they seem.
 
 import hidden_strategies { BadDecision, Player, Refusal, solve }
-import ./helpers/trees { Tree }
+import ./helpers/strategies { average_of }
+import ./helpers/trees { Tree, coin }
 
 // Returns two texts that a shortened or tidied copy would confuse.
 fn near_twins() -> (Text, Text) {
@@ -21,8 +22,6 @@ fn near_twins() -> (Text, Text) {
   )
 }
 
-fn coin(heads: Tree, tails: Tree) -> Tree { :draw([(1.0, heads), (1.0, tails)]) }
-
 // The player wins 1 by the right action, and loses 1 by the wrong one.
 fn quiz(player: Player, view: Str, right: Str, wrong: Str) -> Tree {
   prize = if player is :first { 1.0 } else { -1.0 }
@@ -34,7 +33,7 @@ test "views that differ at all get strategies of their own" {
   player = each(Player.all)
   game = coin(quiz(player, one, "a", "b"), quiz(player, other, "b", "a")).game()
   report = solve(game, 10)
-  strategy = if player is :first { report.first } else { report.second }
+  strategy = average_of(report, player)
   expect game.views(player) == [one, other]
   expect strategy.probability(one, "a") is some(share) and share > 0.9
   expect strategy.probability(other, "b") is some(share) and share > 0.9

@@ -1,24 +1,10 @@
 // Small matchups, worked out by hand.
 
 import hidden_strategies { Appraisal, Game, Matchup, Player, Strategy, solve }
-import ./helpers/trees { Tree, turn }
+import ./helpers/games { bluffing }
 import ./helpers/random_games { random_game }
-
-// README.md's first game.
-pub fn bluffing(stake: F64 = 2.0, high_weight: F64 = 1.0, is_fold_first: Bool = false) -> Tree {
-  :draw([
-    (high_weight, dealt("high", stake, is_fold_first)),
-    (1.0, dealt("low", -stake, is_fold_first)),
-  ])
-}
-
-fn dealt(card: Str, showdown: F64, is_fold_first: Bool) -> Tree {
-  var replies: List<(Text, Tree)> = [("call", :pay(showdown)), ("fold", :pay(1.0))]
-  if is_fold_first { replies.reverse() }
-  :ask(:first, card, [("bet", :ask(:second, "facing a bet", replies)), ("fold", :pay(-1.0))])
-}
-
-fn even(game: Game, player: Player) -> Strategy { Strategy.new(game, player, (_, _) => 1.0) }
+import ./helpers/strategies { appraisal, even, even_matchup }
+import ./helpers/trees { Tree, idle, turn }
 
 // Always bets at "high", and half of the time at "low".
 fn bluffer() -> Strategy {
@@ -58,10 +44,6 @@ test "other payoffs, weights or orders of actions make a different game" {
     and "{mismatch}" == "the strategies are from different games"
 }
 
-fn idle(player: Player, view: Str, names: [Str]) -> Tree {
-  :ask(player, view, names.map(name => (Text(name), Tree.pay(0.0))))
-}
-
 test "games that pay nothing still differ in their views, actions and chances" {
   player = each(Player.all)
   x = idle(player, "x", ["a", "b"])
@@ -84,10 +66,6 @@ test "games that pay nothing still differ in their views, actions and chances" {
 test "a game that's built again is the same game, whatever its limits" {
   again = Game.new(bluffing(), turn, max_positions: each(none, 100), max_depth: 50)
   expect Matchup.new(bluffer(), even(again, :second)).value.is_near(3.0 / 8.0, 1e-12)
-}
-
-fn appraisal(matchup: Matchup, player: Player, view: Str) -> Appraisal {
-  matchup.at(player, view) else panic("the player has this view")
 }
 
 // The Map has just these actions, in this order.
@@ -171,7 +149,7 @@ test "a rare view's worths are as accurate as a common one's" {
   weight = each(1e-200, 1e-299)
   rare = Tree.ask(:second, "rare", [("good", :pay(-3.0)), ("bad", :pay(5.0))])
   game = Tree.draw([(1.0, :pay(1_000_000.0)), (weight, rare)]).game()
-  found = appraisal(Matchup.new(even(game, :first), even(game, :second)), :second, "rare")
+  found = appraisal(even_matchup(game), :second, "rare")
   expect are_near(found.worths, [("good", 3.0), ("bad", -5.0)]) and costs(found, 0.0, 4.0, 0.0)
   expect (found.frequency / weight).is_near(1.0, 1e-12)
   expect (found.leak / (4.0 * weight)).is_near(1.0, 1e-12)
@@ -181,7 +159,7 @@ test "rounding takes no frequency above 1, and no loss below 0" {
   width = each(2..30)
   choice = Tree.ask(:first, "x", List.filled_by(width, index => ("{index}", Tree.pay(0.7))))
   game = Tree.draw(List.filled(width, (1.0, choice))).game()
-  found = appraisal(Matchup.new(even(game, :first), even(game, :second)), :first, "x")
+  found = appraisal(even_matchup(game), :first, "x")
   expect 1.0 - 1e-12 <= found.frequency <= 1.0 and found.loss == 0.0
 }
 
@@ -204,6 +182,6 @@ test "equal leaks keep the order of their views" {
   })
 
   game = Tree.draw(branches).game()
-  expect ranked_views(Matchup.new(even(game, :first), even(game, :second)), :first)
+  expect ranked_views(even_matchup(game), :first)
     == List.filled_by(90, at => "{99 - (at % 30 * 3 + 2 - at / 30)}")
 }

@@ -1,7 +1,7 @@
 import hidden_strategies { BadWeights, Player, Strategy }
-import ./helpers/trees { Tree }
 import ./helpers/plain { legal_actions }
 import ./helpers/random_games { random_game }
+import ./helpers/trees { Tree }
 
 // It differs from one view or action to the next, and is 0 for some actions but never for all.
 fn weight_of(view: Str, action: Str) -> F64 {

@@ -1,14 +1,12 @@
 // A branch counts however unlikely it is, since its payoff may be just as large.
 
 import hidden_strategies { Refusal, Step, Strategy, solve }
-import ./helpers/trees { Tree }
-
-fn rarely(weight: F64, tree: Tree) -> Tree { :draw([(1.0, :pay(0.0)), (weight, tree)]) }
+import ./helpers/trees { Tree, coin, rarely }
 
 // The tree comes after this many events, none of which is rare by itself.
 fn after_coins(coins: Int, tree: Tree) -> Tree {
   var outer = copy tree
-  for _ in 0..coins { outer = :draw([(1.0, :pay(0.0)), (1.0, outer)]) }
+  for _ in 0..coins { outer = coin(:pay(0.0), outer) }
   outer
 }
 
@@ -56,6 +54,6 @@ test "a refusal is due even where the chance of getting there rounds to 0" {
     (Tree.draw([(1e300, :pay(0.0)), (5e-324, fault)]), 1),
   )
   usual = Tree.ask(:first, "x", [("usual", :pay(0.0))])
-  expect Tree.draw([(1.0, usual), (1.0, tree)]).game() fails Refusal { path, .. }
+  expect coin(usual, tree).game() fails Refusal { path, .. }
     and path == List.filled(steps + 1, Step.outcome(1))
 }

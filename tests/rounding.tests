@@ -1,12 +1,11 @@
 // Strategies that are rounded to the faces of a die.
 
-import hidden_strategies { BadDie, Game, Matchup, Player, Strategy, solve }
-import ./helpers/trees { Tree }
-import ./matchups { bluffing }
+import hidden_strategies { BadDie, Matchup, Player, Strategy, solve }
+import ./helpers/games { bluffing }
 import ./helpers/plain { winnings }
 import ./helpers/random_games { random_game }
-
-pub fn shares(strategy: Strategy, view: Str) -> List<F64> { strategy.mixes()[view].values() }
+import ./helpers/strategies { average_of, even, faces_of, picker, shares }
+import ./helpers/trees { Tree }
 
 test "the first game costs nothing to play with 6 faces" {
   report = solve(bluffing().game(), 10_000)
@@ -41,17 +40,6 @@ test "with 1 face, nobody bluffs or folds to a bet" {
   expect shares(report.second.rounded(1), "facing a bet") == [1.0, 0.0]
 }
 
-// The first player has one view, "pick", where every action wins 1.
-pub fn picking(actions: Size) -> Game {
-  Tree.ask(:first, "pick", List.filled_by(actions, at => ("{at}", Tree.pay(1.0)))).game()
-}
-
-pub fn picker(weights: [F64]) -> Strategy {
-  Strategy.new(picking(weights.size), :first, (_, action) => {
-    weights[action.to_int() else panic("an action is named by its place")]
-  })
-}
-
 test "dust gets no face, and the original keeps it" {
   original = picker([62.0, 27.0, 11.0, 1e-7, 0.0])
   rounded = original.rounded(10)
@@ -81,12 +69,6 @@ test "where the nearest faces don't add up to the die, no play is lost or counte
   expect even.rounded(each(1..=12)).best_response().value.is_near(-1.0, 1e-12)
 }
 
-pub fn faces_of(weights: [F64], faces: Int) -> List<Int> {
-  shares(picker(weights).rounded(faces), "pick").map(share => {
-    (share * F64(faces)).round().to_int() else panic("a probability is finite")
-  })
-}
-
 test "a tie on paper goes to the earlier action" {
   expect faces_of([55.0, 45.0], 10) == [6, 4]
   expect faces_of([65.0, 35.0], 10) == [7, 3]
@@ -101,7 +83,7 @@ test "a tie on paper goes to the earlier action" {
 
 test "a close call isn't a tie" { expect faces_of([49_999.0, 50_001.0], 1) == [0, 1] }
 
-fn without_views() -> Strategy { Strategy.new(Tree.pay(1.0).game(), :second, (_, _) => 1.0) }
+fn without_views() -> Strategy { even(Tree.pay(1.0).game(), :second) }
 
 expect without_views().rounded(each(1, 7, 1_000_000)).views().is_empty()
 
@@ -122,7 +104,7 @@ test "a rounded average has the same views and actions, on whole faces that fill
 ) {
   tree = random_game(seed)
   report = solve(tree.game(), iterations % 8)
-  original = if player is :first { report.first } else { report.second }
+  original = average_of(report, player)
   rounded = original.rounded(faces)
   expect rounded.player == player and rounded.views() == original.views()
   expect rounded.rounded(faces).mixes() == rounded.mixes()

@@ -1,17 +1,10 @@
 // A strategy that's saved, and built again with its probabilities as the weights.
 
-import hidden_strategies { Game, Player, Strategy, solve }
-import json
+import hidden_strategies { Player, Strategy, solve }
 import random
-import ./helpers/plain { Table }
+import ./helpers/games { picking }
 import ./helpers/random_games { random_game }
-import ./rounding { picker, picking, shares }
-
-// This is README.md's way to do it.
-pub fn reloaded(game: Game, strategy: Strategy) -> Strategy {
-  saved = json.decode<Table>(json.encode(strategy.mixes()))
-  Strategy.new(game, strategy.player, (view, action) => saved[view][action])
-}
+import ./helpers/strategies { average_of, picker, reloaded, shares }
 
 test "weights that are already probabilities stay as they are" {
   given = each([0.3, 0.3, 0.4], [0.0, 0.1, 0.9])
@@ -45,7 +38,7 @@ test "every kind of strategy comes back bit for bit" (seed: u32, iterations: u8,
   var rng = random.new(seed)
   game = random_game(seed).game()
   report = solve(game, iterations % 16)
-  average = if player is :first { report.first } else { report.second }
+  average = average_of(report, player)
   scales = [-0.0, 5e-324, 1e-310, 1e-17, 1.0, 1.0, 1e300]
   own = Strategy.new(game, player, (_, action) => {
     if action == "action 0" { 1.0 } else { rng.float() * scales[rng.below(scales.size)] }

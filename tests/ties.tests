@@ -1,7 +1,7 @@
 // Rounding to a die, against working it out by hand.
 
 import random
-import ./rounding { faces_of }
+import ./helpers/strategies { faces_of }
 
 // README.md's rule, in exact fractions of the weights' total.
 fn by_hand(weights: [Int], faces: Int) -> List<Int> {

@@ -2,15 +2,14 @@
 
 import hidden_strategies { Appraisal, Game, Matchup, Player, Strategy }
 import random
-import ./helpers/trees { Tree }
 import ./helpers/plain { spots }
 import ./helpers/random_games { random_game }
+import ./helpers/strategies { appraisal, even, even_matchup }
+import ./helpers/trees { Tree, rarely }
 
 fn prize() -> Tree {
   :ask(:first, "prize", [("small", :pay(1.3)), ("large", :pay(1.7))])
 }
-
-fn by_chance(weight: F64) -> Game { Tree.draw([(1.0, :pay(0.0)), (weight, prize())]).game() }
 
 // At each of these views, nine of the player's actions end the game, and the tenth goes on.
 fn after_views(player: Player, views: Int) -> Game {
@@ -24,13 +23,7 @@ fn after_views(player: Player, views: Int) -> Game {
   tree.game()
 }
 
-fn even(game: Game, player: Player) -> Strategy { Strategy.new(game, player, (_, _) => 1.0) }
-
-fn evenly(game: Game) -> Matchup { Matchup.new(even(game, :first), even(game, :second)) }
-
-fn at_prize(game: Game) -> Appraisal {
-  evenly(game).at(:first, "prize") else panic("the player has this view")
-}
+fn at_prize(game: Game) -> Appraisal { appraisal(even_matchup(game), :first, "prize") }
 
 fn is_right(found: Appraisal) -> Bool {
   found.worths["small"].is_near(1.3, 1e-12)
@@ -43,16 +36,17 @@ fn missing(view: Str) -> Appraisal {
   Appraisal { view, frequency: 0.0, worths: Map(), best_worths: Map(), loss: none, leak: 0.0 }
 }
 
-expect is_right(at_prize(by_chance(each(1e-299, 1e-300))))
+expect is_right(at_prize(rarely(each(1e-299, 1e-300), prize()).game()))
 
 test "a view that chance leads to less than 1e-300 of the time is ranked, with no worths" {
-  game = by_chance(each(9.99e-301, 1e-301, 1e-323, 5e-324))
-  expect at_prize(game) == missing("prize") and evenly(game).ranking(:first) == [missing("prize")]
+  game = rarely(each(9.99e-301, 1e-301, 1e-323, 5e-324), prize()).game()
+  expect at_prize(game) == missing("prize")
+    and even_matchup(game).ranking(:first) == [missing("prize")]
 }
 
 test "such a view's payoffs still count in values and best responses" {
-  game = by_chance(1e-301)
-  expect (evenly(game).value / 1.5e-301).is_near(1.0, 1e-12)
+  game = rarely(1e-301, prize()).game()
+  expect (even_matchup(game).value / 1.5e-301).is_near(1.0, 1e-12)
   expect even(game, :second).best_response().strategy.probability("prize", "large") == 1.0
 }
 
@@ -89,8 +83,8 @@ test "however rare a view is, its numbers are right, or it's under the limit and
     even(tree.game(), player).mixes(),
     even(tree.game(), player.opponent()).mixes(),
   )
-  for common in evenly(tree.game()).ranking(player) {
-    found = rare.at(player, common.view) else panic("the player has this view")
+  for common in even_matchup(tree.game()).ranking(player) {
+    found = appraisal(rare, player, common.view)
     if found.loss is some(loss) {
       expect common.worths.all((action, worth) => found.worths[action].is_near(worth, 1e-12))
       expect common.best_worths.all(

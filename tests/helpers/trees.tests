@@ -1,7 +1,6 @@
 // Lets a test write a game out as a tree.
 
-import ../../src/game { Game }
-import ../../src/rules { Action, Decision, Outcome, Player, Turn }
+import hidden_strategies { Action, Decision, Game, Outcome, Player, Turn }
 
 pub type Tree = pay(F64) | draw(List<(F64, Tree)>) | ask(Player, Text, List<(Text, Tree)>)
 
@@ -18,12 +17,12 @@ pub fn turn(tree: Tree) -> Turn<Tree> {
 
 pub fn Tree.game(self) -> Game { Game.new(self, turn) }
 
-// The first player hides a coin, and the second guesses it. A right guess wins `heads` or 1, and a
-// wrong one loses 1.
-pub fn pennies(heads: F64) -> Tree {
-  :ask(:first, "hide", [("heads", guess(-heads, 1.0)), ("tails", guess(1.0, -1.0))])
-}
+pub fn coin(heads: Tree, tails: Tree) -> Tree { :draw([(1.0, heads), (1.0, tails)]) }
 
-fn guess(if_heads: F64, if_tails: F64) -> Tree {
-  :ask(:second, "guess", [("heads", :pay(if_heads)), ("tails", :pay(if_tails))])
+// Chance leads to the tree with this weight, against a weight of 1 for ending with no payoff.
+pub fn rarely(weight: F64, tree: Tree) -> Tree { :draw([(1.0, :pay(0.0)), (weight, tree)]) }
+
+// A decision whose actions all end the game with no payoff.
+pub fn idle(player: Player, view: Str, names: [Str]) -> Tree {
+  :ask(player, view, names.map(name => (Text(name), Tree.pay(0.0))))
 }

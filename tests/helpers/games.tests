@@ -1,0 +1,33 @@
+// The small games that several files of tests play.
+
+import hidden_strategies { Game }
+import ./trees { Tree }
+
+// README.md's first game.
+pub fn bluffing(stake: F64 = 2.0, high_weight: F64 = 1.0, is_fold_first: Bool = false) -> Tree {
+  :draw([
+    (high_weight, dealt("high", stake, is_fold_first)),
+    (1.0, dealt("low", -stake, is_fold_first)),
+  ])
+}
+
+fn dealt(card: Str, showdown: F64, is_fold_first: Bool) -> Tree {
+  var replies: List<(Text, Tree)> = [("call", :pay(showdown)), ("fold", :pay(1.0))]
+  if is_fold_first { replies.reverse() }
+  :ask(:first, card, [("bet", :ask(:second, "facing a bet", replies)), ("fold", :pay(-1.0))])
+}
+
+// The first player hides a coin, and the second guesses it. A right guess wins `heads` or 1, and a
+// wrong one loses 1.
+pub fn pennies(heads: F64) -> Tree {
+  :ask(:first, "hide", [("heads", guess(-heads, 1.0)), ("tails", guess(1.0, -1.0))])
+}
+
+fn guess(if_heads: F64, if_tails: F64) -> Tree {
+  :ask(:second, "guess", [("heads", :pay(if_heads)), ("tails", :pay(if_tails))])
+}
+
+// The first player has one view, "pick", where every action wins 1.
+pub fn picking(actions: Size) -> Game {
+  Tree.ask(:first, "pick", List.filled_by(actions, at => ("{at}", Tree.pay(1.0)))).game()
+}
