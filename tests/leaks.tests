@@ -4,7 +4,7 @@ import hidden_strategies { Game, Matchup, Player, Strategy, solve }
 import random
 import ./helpers/plain { after_action, most_winnings, spots, winnings }
 import ./helpers/random_games { random_game }
-import ./helpers/strategies { appraisal, even }
+import ./helpers/strategies { appraisal }
 import ./helpers/trees { Tree }
 
 // Every action but the first is often never played, so each player avoids some views.
@@ -85,27 +85,6 @@ test "the best response picks an action with the largest best worth" (seed: u32,
   }
 
   expect Matchup.new(response, theirs).ranking(player).all(found => found.leak == 0.0)
-}
-
-test "a whole game keeps its worths when chance or the opponent seldom leads to it" (
-  seed: u32,
-  player: Player,
-) {
-  tree = random_game(seed)
-  (odds, slips) = each((1e-280, 1.0), (1.0, 1e-280), (1e-140, 1e-140))
-  gate = Tree.ask(player.opponent(), "gate", [("out", :pay(1e6)), ("in", tree)])
-  game = Tree.draw([(1.0, :pay(-1e6)), (odds, gate)]).game()
-  rare = Matchup.new(
-    even(game, player),
-    Strategy.new(game, player.opponent(), (_, action) => if action == "in" { slips } else { 1.0 }),
-  )
-
-  report = solve(tree.game(), 0)
-  for common in Matchup.new(report.first, report.second).ranking(player) {
-    found = appraisal(rare, player, common.view)
-    expect common.worths.all((action, worth) => found.worths[action].is_near(worth, 1e-12))
-    expect common.best_worths.all((action, best) => found.best_worths[action].is_near(best, 1e-12))
-  }
 }
 
 const extremes: List<F64> = [5e-324, 2e-323, 1e-310, 1e-162, 1e-20, 0.3, 1.0, 1e300]

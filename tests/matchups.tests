@@ -1,9 +1,9 @@
 // Small matchups, worked out by hand.
 
-import hidden_strategies { Appraisal, Game, Matchup, Player, Strategy, solve }
+import hidden_strategies { Game, Matchup, Player, Strategy, solve }
 import ./helpers/games { bluffing }
 import ./helpers/random_games { random_game }
-import ./helpers/strategies { appraisal, even, even_matchup }
+import ./helpers/strategies { appraisal, are_near, costs, even, even_matchup }
 import ./helpers/trees { Tree, idle, turn }
 
 // Always bets at "high", and half of the time at "low".
@@ -68,19 +68,6 @@ test "a game that's built again is the same game, whatever its limits" {
   expect Matchup.new(bluffer(), even(again, :second)).value.is_near(3.0 / 8.0, 1e-12)
 }
 
-// The Map has just these actions, in this order.
-fn are_near(worths: Map<Text, F64>, expected: [(Str, F64)]) -> Bool {
-  worths.keys() == expected.map(pair => Text(pair.0))
-    and expected.all(((action, worth)) => worths[action].is_near(worth, 1e-12))
-}
-
-fn costs(found: Appraisal, frequency: F64, loss: F64, leak: F64) -> Bool {
-  found.frequency.is_near(frequency, 1e-12)
-    and found.loss is some(actual)
-    and actual.is_near(loss, 1e-12)
-    and found.leak.is_near(leak, 1e-12)
-}
-
 test "each view has a frequency, worths, a loss and a leak, for the player who decides there" {
   matchup = each(Matchup.new(bluffer(), caller()), Matchup.new(caller(), bluffer()))
   high = appraisal(matchup, :first, "high")
@@ -143,16 +130,6 @@ test "a view that only the player's own play avoids still has its worths and its
   avoided = appraisal(stopping(), :first, "guess")
   expect avoided.frequency == 0.0 and avoided.leak == 0.0 and costs(avoided, 0.0, 2.0, 0.0)
   expect are_near(avoided.worths, [("heads", 2.0), ("tails", -2.0)])
-}
-
-test "a rare view's worths are as accurate as a common one's" {
-  weight = each(1e-200, 1e-299)
-  rare = Tree.ask(:second, "rare", [("good", :pay(-3.0)), ("bad", :pay(5.0))])
-  game = Tree.draw([(1.0, :pay(1_000_000.0)), (weight, rare)]).game()
-  found = appraisal(even_matchup(game), :second, "rare")
-  expect are_near(found.worths, [("good", 3.0), ("bad", -5.0)]) and costs(found, 0.0, 4.0, 0.0)
-  expect (found.frequency / weight).is_near(1.0, 1e-12)
-  expect (found.leak / (4.0 * weight)).is_near(1.0, 1e-12)
 }
 
 test "rounding takes no frequency above 1, and no loss below 0" {

@@ -38,3 +38,16 @@ pub fn even_matchup(game: Game) -> Matchup { Matchup.new(even(game, :first), eve
 pub fn appraisal(matchup: Matchup, player: Player, view: Str) -> Appraisal {
   matchup.at(player, view) else panic("the player has this view")
 }
+
+// The Map has just these actions, in this order.
+pub fn are_near(worths: Map<Text, F64>, expected: [(Str, F64)]) -> Bool {
+  worths.keys() == expected.map(pair => Text(pair.0))
+    and expected.all(((action, worth)) => worths[action].is_near(worth, 1e-12))
+}
+
+pub fn costs(found: Appraisal, frequency: F64, loss: F64, leak: F64) -> Bool {
+  found.frequency.is_near(frequency, 1e-12)
+    and found.loss is some(actual)
+    and actual.is_near(loss, 1e-12)
+    and found.leak.is_near(leak, 1e-12)
+}
