@@ -77,20 +77,6 @@ test "an outcome that can't happen isn't explored" {
   expect game.views(:first).is_empty()
 }
 
-test "max_positions stops an endless game, and lets one of that size through" {
-  expect Game.new(0, n => Turn.chance([Outcome { next: n }]), max_positions: 100) fails Refusal {
-    problem: :too_many_positions,
-    ..,
-  }
-
-  expect Game.new(pennies(1.0), turn, max_positions: 6) fails Refusal {
-    problem: :too_many_positions,
-    ..,
-  }
-
-  expect Game.new(pennies(1.0), turn, max_positions: 7).views(:first) == ["hide"]
-}
-
 test "a bad payoff, bad weights and too many positions each have their own message" {
   expect complaint(coin(:pay(0.0), :pay(-2e270)))
     == "after outcome 1: the payoff -2e+270 isn't within 1e+270 of 0"

@@ -1,6 +1,7 @@
-// Every play's payoff counts in a report, however large the game is.
+// Every play counts in a report and in a matchup, however large the game is.
 
 import hidden_strategies { Action, Decision, Game, Matchup, Turn, solve }
+import ./helpers/games { passing }
 
 const size = 520
 
@@ -46,4 +47,15 @@ test "the last plays of a large game count in a matchup" {
   columns = matchup.ranking(:second)[0]
   expect columns.frequency.is_near(1.0, 1e-12)
   expect columns.worths.all((_, worth) => worth.is_near(-1.0 / 520.0, 1e-12))
+}
+
+test "a matchup appraises every view of a long play" {
+  report = solve(Game.new(200_000, passing, max_depth: 200_000), 0)
+  matchup = Matchup.new(report.first, report.second)
+  ranking = matchup.ranking(:first)
+  expect ranking.size == 200_000 and ranking.map(found => found.view) == report.first.views()
+  for found in ranking {
+    expect found.frequency == 1.0 and found.leak == 0.0 and matchup.at(:first, found.view) == found
+    expect found.worths["pass"] == 1.0 and found.best_worths["pass"] == 1.0
+  }
 }

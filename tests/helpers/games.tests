@@ -1,6 +1,6 @@
 // The small games that several files of tests play.
 
-import hidden_strategies { Game }
+import hidden_strategies { Action, Decision, Game, Turn }
 import ./trees { Tree }
 
 // README.md's first game.
@@ -30,4 +30,12 @@ fn guess(if_heads: F64, if_tails: F64) -> Tree {
 // The first player has one view, "pick", where every action wins 1.
 pub fn picking(actions: Size) -> Game {
   Tree.ask(:first, "pick", List.filled_by(actions, at => ("{at}", Tree.pay(1.0)))).game()
+}
+
+// The first player can only pass, and wins 1 when no passes are left.
+pub fn passing(left: Int) -> Turn<Int> {
+  if left == 0 { return :payoff(1.0) }
+
+  actions: List<Action<Int>> = [Action { name: "pass", next: left - 1 }]
+  :decision(Decision { player: :first, view: "{left}", actions })
 }
