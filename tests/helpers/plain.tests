@@ -1,6 +1,6 @@
 // Slow, textbook versions that walk the game's tree. They share no code with the package.
 
-import hidden_strategies { Player }
+import hidden_strategies { Player, Step }
 import ./trees { Tree }
 
 // A number for each of a player's views and each of its actions.
@@ -172,4 +172,26 @@ pub fn after_action(look_alikes: [Spot], action: Str) -> Tree {
     branch = spot.branches.first_where(other => other.0 == action) else panic("it's legal")
     (spot.luck, branch.1)
   }))
+}
+
+// A position, with every view that each player had and every action that they took on the way.
+pub data Stop { tree: Tree, path: List<Step> = [], pasts: [List<(Text, Text)>; 2] = [[], []] }
+
+pub fn depth_first(stop: Stop) -> List<Stop> {
+  var found: List<Stop> = [stop]
+  match stop.tree {
+    :pay(_) => {}
+    :draw(branches) => for index, (weight, tree) in branches {
+      if weight > 0.0 {
+        found.append(depth_first(Stop { ..stop, tree, path: stop.path + [Step.outcome(index)] }))
+      }
+    }
+    :ask(player, view, branches) => for (name, tree) in branches {
+      var next = Stop { ..stop, tree, path: stop.path + [Step.action(name)] }
+      next.pasts[Int(player)].push((view, name))
+      found.append(depth_first(next))
+    }
+  }
+
+  found
 }
