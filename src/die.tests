@@ -22,13 +22,6 @@ test "faces that the die lacks come from the actions that were rounded up furthe
   expect shared_out([6.0, 57.0, 37.0, 0.0], 10) == [0, 6, 4, 0]
 }
 
-test "in a tie, the earlier action has the face" {
-  expect shared_out([1.0, 1.0, 1.0], 10) == [4, 3, 3]
-  expect shared_out([0.0, 1.0, 1.0], 1) == [0, 1, 0]
-  expect shared_out([1.0, 1.0, 1.0, 1.0], 6) == [2, 2, 1, 1]
-  expect shared_out([1.0, 3.0], 2) == [1, 1]
-}
-
 test "among millions of tiny leftovers, none or next to none doesn't tie" {
   set_time_limit(120s)
   counts = shared_out([each(0.0, 1e-30)] + List.filled(3_000_000, 1.0), 1)

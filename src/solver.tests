@@ -30,14 +30,6 @@ test "the averages approach the known balance, whatever the stakes" {
   expect heads(solver, each(Player.all)).is_near(2.0 / (stake + 3.0), 1e-3)
 }
 
-test "batches give exactly the result of one run" (batches: List<u8>) {
-  var in_batches = Solver.new(pennies(3.0).game())
-  var at_once = copy in_batches
-  for batch in batches { in_batches.run(batch) }
-  at_once.run(batches.sum(batch => Int(batch)))
-  expect in_batches == at_once
-}
-
 test "a situation that the player always avoids gets even probabilities" {
   later = Tree.ask(:first, "later", [("bad", :pay(-1.0)), ("worse", :pay(-2.0))])
   var solver = Solver.new(Tree.ask(:first, "start", [("stop", :pay(0.0)), ("on", later)]).game())

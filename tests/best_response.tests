@@ -1,5 +1,8 @@
+// Best responses and gaps, against trying every plan.
+
 import hidden_strategies { Player, Strategy, solve }
-import ./helpers/plain { legal_actions, most_winnings, winnings }
+import ./helpers/games { two_views }
+import ./helpers/plain { most_winnings, winnings }
 import ./helpers/random_games { random_game }
 
 test "a report's values are those that trying every plan finds" (seed: u32, iterations: u8) {
@@ -27,27 +30,12 @@ test "a best response wins what it says" (seed: u32, player: Player, weights: [u
   expect won.is_near(response.value, 1e-12)
 }
 
-test "every strategy shares a probability of 1 among just the legal actions" (
-  seed: u32,
-  iterations: u8,
-) {
-  tree = random_game(seed)
-  report = solve(tree.game(), iterations % 32)
-  for strategy in [
-    report.first,
-    report.second,
-    report.against_first.strategy,
-    report.against_second.strategy,
-  ] {
-    legal = legal_actions(tree, strategy.player)
-    expect strategy.views().sorted() == legal.keys().sorted()
-
-    for view, mix in strategy.mixes() {
-      expect mix.keys().sorted() == legal[view].keys().sorted()
-      expect mix.all((_, share) => share >= 0.0) and mix.values().sum().is_near(1.0, 1e-12)
-      for index in 0..4 {
-        expect strategy.probability(view, "action {index}") == (mix.get("action {index}") else 0.0)
-      }
-    }
-  }
+test "a best response takes the first action at a view that the strategy never leads to" {
+  (opening, action) = each(("stop", "worse"), ("on", "better"))
+  strategy = Strategy.new(
+    two_views().game(),
+    :first,
+    (view, name) => if view == "next" or name == opening { 1.0 } else { 0.0 },
+  )
+  expect strategy.best_response().strategy.probability("later", action) == 1.0
 }

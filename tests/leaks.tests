@@ -1,7 +1,8 @@
 // Matchups of random games, against the plain versions and the rules that must always hold.
 
-import hidden_strategies { Game, Matchup, Player, Strategy, solve }
+import hidden_strategies { Game, Matchup, Player, Solver, Strategy, solve }
 import random
+import ./helpers/leduc { leduc_game }
 import ./helpers/plain { after_action, most_winnings, spots, winnings }
 import ./helpers/random_games { random_game }
 import ./helpers/strategies { appraisal }
@@ -110,4 +111,21 @@ test "no number is NaN or infinite, and no loss is below 0, at the edges of F64"
     expect (found.worths.values() + found.best_worths.values()).all(worth => worth.is_finite())
     if found.loss is some(loss) { expect 0.0 <= loss < F64.infinity() }
   }
+}
+
+test "in Leduc, a report's leaks add up to its gap, and a matchup doesn't affect later iterations" {
+  game = leduc_game()
+  var solver = Solver.new(game)
+  solver.run(1000)
+  report = solver.report()
+  matchup = Matchup.new(report.first, report.second)
+  all = matchup.ranking(:first) + matchup.ranking(:second)
+  expect matchup.value == report.value
+  expect all.sum(found => found.leak).is_near(report.gap, 1e-12)
+
+  perfect = Matchup.new(report.first, report.against_first.strategy).ranking(:second)
+  expect perfect.size == 144 and perfect.all(found => found.leak == 0.0)
+
+  solver.run(1000)
+  expect solver.report() == solve(game, 2000)
 }

@@ -1,3 +1,5 @@
+// The solver follows CFR+, and its gap shrinks.
+
 import hidden_strategies { Player, Solver, solve }
 import ./helpers/games { pennies }
 import ./helpers/plain { train }
@@ -37,13 +39,6 @@ test "the gap falls under 0.1% of the range of payoffs" (seed: u32) {
 
 // These were the slowest of the first 20,000 games.
 expect converges(random_game(each(497, 5903, 10266)))
-
-test "in any game, batches give exactly the result of one run" (seed: u32, batches: [u8; 3]) {
-  game = random_game(seed).game()
-  var solver = Solver.new(game)
-  for batch in batches { solver.run(batch) }
-  expect solver.report() == solve(game, batches.sum(batch => Int(batch)))
-}
 
 fn scaled(tree: Tree, factor: F64) -> Tree {
   match tree {

@@ -2,9 +2,10 @@
 
 import hidden_strategies { BadDie, Matchup, Player, Strategy, solve }
 import ./helpers/games { bluffing }
+import ./helpers/leduc { leduc_game }
 import ./helpers/plain { winnings }
 import ./helpers/random_games { random_game }
-import ./helpers/strategies { average_of, even, faces_of, picker, shares }
+import ./helpers/strategies { average_of, even, picker, shares }
 import ./helpers/trees { Tree }
 
 test "the first game costs nothing to play with 6 faces" {
@@ -69,20 +70,6 @@ test "where the nearest faces don't add up to the die, no play is lost or counte
   expect even.rounded(each(1..=12)).best_response().value.is_near(-1.0, 1e-12)
 }
 
-test "a tie on paper goes to the earlier action" {
-  expect faces_of([55.0, 45.0], 10) == [6, 4]
-  expect faces_of([65.0, 35.0], 10) == [7, 3]
-  expect faces_of([45.0, 55.0], 10) == [5, 5]
-  expect faces_of([14.0, 24.0, 62.0], 10) == [2, 2, 6]
-  expect faces_of([3.0, 5.0], 4) == [2, 2]
-  expect faces_of([1.0, 9.0], 5) == [1, 4]
-  expect faces_of([0.145, 0.855], 100) == [15, 85]
-  expect faces_of([145.0, 855.0], 100) == [15, 85]
-  expect faces_of([29.0, 71.0], 999_950) == [289_986, 709_964]
-}
-
-test "a close call isn't a tie" { expect faces_of([49_999.0, 50_001.0], 1) == [0, 1] }
-
 fn without_views() -> Strategy { even(Tree.pay(1.0).game(), :second) }
 
 expect without_views().rounded(each(1, 7, 1_000_000)).views().is_empty()
@@ -125,4 +112,20 @@ test "a rounded average has the same views and actions, on whole faces that fill
   response = rounded.best_response()
   won = winnings(tree, player.opponent(), response.strategy.mixes(), rounded.mixes())
   expect response.value.is_near(won, 1e-12)
+}
+
+test "rounding leaves a best response as it is" {
+  report = solve(leduc_game(), 100)
+  for response in [report.against_first.strategy, report.against_second.strategy] {
+    for faces in [1, 7, 1_000_000] { expect response.rounded(faces).mixes() == response.mixes() }
+  }
+}
+
+test "every roll has one action at every view of a rounded average" {
+  report = solve(leduc_game(), 1000)
+  for faces in [1, 2, 6, 10, 20, 100, 1_000_000] {
+    for average in [report.first, report.second] {
+      expect average.rounded(faces).mixes().all((_, mix) => mix.values().sum().is_near(1.0, 1e-15))
+    }
+  }
 }

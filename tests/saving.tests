@@ -1,8 +1,9 @@
 // A strategy that's saved, and built again with its probabilities as the weights.
 
-import hidden_strategies { Player, Strategy, solve }
+import hidden_strategies { Matchup, Player, Strategy, solve }
 import random
 import ./helpers/games { picking }
+import ./helpers/leduc { leduc_game }
 import ./helpers/random_games { random_game }
 import ./helpers/strategies { average_of, picker, reloaded, shares }
 
@@ -55,4 +56,15 @@ test "a wide view comes back bit for bit, though its total is further from 1" {
   game = picking(each(7, 1000, 30_000))
   even = solve(game, 0).first
   expect bits(reloaded(game, even)) == bits(even)
+}
+
+test "saved averages come back exactly, and are measured the same" {
+  game = leduc_game()
+  report = solve(game, 1000)
+  first = reloaded(game, report.first)
+  second = reloaded(game, report.second)
+  expect first.mixes() == report.first.mixes() and second.mixes() == report.second.mixes()
+  expect first.best_response().value == report.against_first.value
+  expect second.best_response().value == report.against_second.value
+  expect Matchup.new(first, second).value == report.value
 }

@@ -1,7 +1,28 @@
-// Rounding to a die, against working it out by hand.
+// Which action has a face of the die when several tie for it, against working it out by hand.
 
 import random
 import ./helpers/strategies { faces_of }
+
+test "in a tie, the earlier action has the face" {
+  expect faces_of([1.0, 1.0, 1.0], 10) == [4, 3, 3]
+  expect faces_of([0.0, 1.0, 1.0], 1) == [0, 1, 0]
+  expect faces_of([1.0, 1.0, 1.0, 1.0], 6) == [2, 2, 1, 1]
+  expect faces_of([1.0, 3.0], 2) == [1, 1]
+}
+
+test "a tie on paper goes to the earlier action" {
+  expect faces_of([55.0, 45.0], 10) == [6, 4]
+  expect faces_of([65.0, 35.0], 10) == [7, 3]
+  expect faces_of([45.0, 55.0], 10) == [5, 5]
+  expect faces_of([14.0, 24.0, 62.0], 10) == [2, 2, 6]
+  expect faces_of([3.0, 5.0], 4) == [2, 2]
+  expect faces_of([1.0, 9.0], 5) == [1, 4]
+  expect faces_of([0.145, 0.855], 100) == [15, 85]
+  expect faces_of([145.0, 855.0], 100) == [15, 85]
+  expect faces_of([29.0, 71.0], 999_950) == [289_986, 709_964]
+}
+
+test "a close call isn't a tie" { expect faces_of([49_999.0, 50_001.0], 1) == [0, 1] }
 
 // README.md's rule, in exact fractions of the weights' total.
 fn by_hand(weights: [Int], faces: Int) -> List<Int> {

@@ -39,3 +39,9 @@ pub fn passing(left: Int) -> Turn<Int> {
   actions: List<Action<Int>> = [Action { name: "pass", next: left - 1 }]
   :decision(Decision { player: :first, view: "{left}", actions })
 }
+
+// The second player only decides if the first goes on, at both of their views.
+pub fn two_views() -> Tree {
+  later = Tree.ask(:second, "later", [("worse", :pay(2.0)), ("better", :pay(1.0))])
+  :ask(:first, "start", [("stop", :pay(0.0)), ("on", :ask(:first, "next", [("on", later)]))])
+}

@@ -1,7 +1,9 @@
-import hidden_strategies { BadWeights, Player, Strategy }
+// Building a strategy from weights, and the probabilities that any strategy has.
+
+import hidden_strategies { BadWeights, Player, Strategy, solve }
+import ./helpers/games { two_views }
 import ./helpers/plain { legal_actions }
 import ./helpers/random_games { random_game }
-import ./helpers/trees { Tree }
 
 // It differs from one view or action to the next, and is 0 for some actions but never for all.
 fn weight_of(view: Str, action: Str) -> F64 {
@@ -22,11 +24,6 @@ test "each action is played in proportion to its own weight" (seed: u32, player:
   }
 }
 
-fn two_views() -> Tree {
-  later = Tree.ask(:second, "later", [("worse", :pay(2.0)), ("better", :pay(1.0))])
-  :ask(:first, "start", [("stop", :pay(0.0)), ("on", :ask(:first, "next", [("on", later)]))])
-}
-
 test "bad weights are reported with their own view" {
   expect Strategy.new(two_views().game(), :first, (view, _) => if view == "next" {
     0.0
@@ -35,12 +32,27 @@ test "bad weights are reported with their own view" {
   }) fails BadWeights { view: "next" }
 }
 
-test "a best response takes the first action at a view that the strategy never leads to" {
-  (opening, action) = each(("stop", "worse"), ("on", "better"))
-  strategy = Strategy.new(
-    two_views().game(),
-    :first,
-    (view, name) => if view == "next" or name == opening { 1.0 } else { 0.0 },
-  )
-  expect strategy.best_response().strategy.probability("later", action) == 1.0
+test "every strategy shares a probability of 1 among just the legal actions" (
+  seed: u32,
+  iterations: u8,
+) {
+  tree = random_game(seed)
+  report = solve(tree.game(), iterations % 32)
+  for strategy in [
+    report.first,
+    report.second,
+    report.against_first.strategy,
+    report.against_second.strategy,
+  ] {
+    legal = legal_actions(tree, strategy.player)
+    expect strategy.views().sorted() == legal.keys().sorted()
+
+    for view, mix in strategy.mixes() {
+      expect mix.keys().sorted() == legal[view].keys().sorted()
+      expect mix.all((_, share) => share >= 0.0) and mix.values().sum().is_near(1.0, 1e-12)
+      for index in 0..4 {
+        expect strategy.probability(view, "action {index}") == (mix.get("action {index}") else 0.0)
+      }
+    }
+  }
 }
