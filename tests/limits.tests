@@ -1,8 +1,10 @@
 // max_positions and max_depth are there to stop a game before it fills memory.
 
 import hidden_strategies {
-  Action, Decision, Game, Outcome, Player, Problem, Refusal, Step, Turn, solve,
+  Action, Decision, Game, Matchup, Outcome, Player, Problem, Refusal, Step, Turn, solve,
 }
+import sim
+import tasks
 import ./helpers/games { passing, pennies }
 import ./helpers/random_games { random_game }
 import ./helpers/trees { Tree, turn }
@@ -156,6 +158,31 @@ test "a larger max_depth lets a longer play through" {
 }
 
 expect Game.new(0, passing, max_depth: 0) succeeds
+
+test "with room for no positions, the rules are never asked" {
+  var asked = 0
+  expect Game.new(Tree.pay(5.0), max_positions: 0, rules: tree => {
+    asked += 1
+    turn(tree)
+  }) fails refusal and refusal == Refusal { problem: :too_many_positions, path: [] }
+
+  expect asked == 0
+}
+
+test "a game that pays at its start fits one position and no steps" {
+  report = solve(Game.new(Tree.pay(5.0), turn, max_positions: 1, max_depth: 0), each(0, 10))
+  matchup = Matchup.new(report.first, report.second)
+  expect matchup.value == 5.0 and Player.all.all(player => matchup.ranking(player).is_empty())
+}
+
+test "a negative max_depth panics" {
+  sim.allow_panics(1)
+
+  // A refusal is caught, so only a panic can stop the task.
+  expect tasks.isolated(() => {
+    _ = Game.new(Tree.pay(5.0), turn, max_depth: -1) catch _ {}
+  }) fails _
+}
 
 test "an outcome is a step, and nothing counts after one of weight 0" {
   start = Bargain.opening(Box.of(Turn.chance([

@@ -68,6 +68,11 @@ test "a game that's built again is the same game, whatever its limits" {
   expect Matchup.new(bluffer(), even(again, :second)).value.is_near(3.0 / 8.0, 1e-12)
 }
 
+test "weights in the same proportion make the same game" {
+  sevens = bluffing(high_weight: 7.0, low_weight: 7.0).game()
+  expect Matchup.new(even(bluffing().game(), :first), even(sevens, :second)).value == -0.25
+}
+
 test "each view has a frequency, worths, a loss and a leak, for the player who decides there" {
   matchup = each(Matchup.new(bluffer(), caller()), Matchup.new(caller(), bluffer()))
   high = appraisal(matchup, :first, "high")

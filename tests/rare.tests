@@ -22,6 +22,12 @@ test "a rare outcome's large payoff counts in full" {
   expect solve(rarely(weight, :pay(3.0 / weight)).game(), 0).value.is_near(3.0, 1e-12)
 }
 
+test "an outcome of 1e-200 counts, but two in a row round to 0 and pay nothing" {
+  once = rarely(1e-200, :pay(1e270))
+  expect (solve(once.game(), 0).value / 1e70).is_near(1.0, 1e-12)
+  expect solve(rarely(1e-200, once).game(), 0).value == 0.0
+}
+
 test "a large payoff after many ordinary events counts in full" {
   coins = each(50, 200)
   expect solve(after_coins(coins, :pay(3.0 * 2.0.powi(coins))).game(), 0).value == 3.0

@@ -41,6 +41,32 @@ test "with 1 face, nobody bluffs or folds to a bet" {
   expect shares(report.second.rounded(1), "facing a bet") == [1.0, 0.0]
 }
 
+// The second player doesn't see the first's pick. A win pays 1, but rock wins 2 from scissors.
+fn rock_paper_scissors() -> Tree {
+  :ask(:first, "pick", [
+    ("rock", reply(0.0, -1.0, 2.0)),
+    ("paper", reply(1.0, 0.0, -1.0)),
+    ("scissors", reply(-2.0, 1.0, 0.0)),
+  ])
+}
+
+fn reply(if_rock: F64, if_paper: F64, if_scissors: F64) -> Tree {
+  :ask(:second, "pick", [
+    ("rock", :pay(if_rock)),
+    ("paper", :pay(if_paper)),
+    ("scissors", :pay(if_scissors)),
+  ])
+}
+
+test "rounding costs less than nothing when it lands on the balance" {
+  average = average_of(solve(rock_paper_scissors().game(), 10_000), each(Player.all))
+  for at, share in [0.25, 0.5, 0.25] { expect shares(average, "pick")[at].is_near(share, 0.001) }
+  expect average.best_response().value > 0.0
+
+  rounded = average.rounded(4)
+  expect shares(rounded, "pick") == [0.25, 0.5, 0.25] and rounded.best_response().value == 0.0
+}
+
 test "dust gets no face, and the original keeps it" {
   original = picker([62.0, 27.0, 11.0, 1e-7, 0.0])
   rounded = original.rounded(10)

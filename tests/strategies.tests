@@ -1,7 +1,7 @@
 // Building a strategy from weights, and the probabilities that any strategy has.
 
 import hidden_strategies { BadWeights, Player, Strategy, solve }
-import ./helpers/games { two_views }
+import ./helpers/games { bluffing, two_views }
 import ./helpers/plain { legal_actions }
 import ./helpers/random_games { random_game }
 
@@ -30,6 +30,19 @@ test "bad weights are reported with their own view" {
   } else {
     1.0
   }) fails BadWeights { view: "next" }
+}
+
+test "an infinite weight fails, with a message that names its view" {
+  expect Strategy.new(bluffing().game(), :first, (view, action) => {
+    if view == "low" and action == "bet" { F64.infinity() } else { 1.0 }
+  }) fails bad
+    and "{bad}" == "at 'low': a strategy needs finite weights, none below 0 and one above 0"
+}
+
+test "of two views with bad weights, the first is named, even if its weights add up to 1" {
+  expect Strategy.new(bluffing().game(), :first, (view, action) => {
+    if view == "low" { 0.0 } else if action == "bet" { 1.5 } else { -0.5 }
+  }) fails BadWeights { view: "high" }
 }
 
 test "every strategy shares a probability of 1 among just the legal actions" (

@@ -24,6 +24,11 @@ test "a tie on paper goes to the earlier action" {
 
 test "a close call isn't a tie" { expect faces_of([49_999.0, 50_001.0], 1) == [0, 1] }
 
+test "leftovers tie at a fifth of a millionth of a face apart, and not at two millionths" {
+  expect faces_of([0.4999999, 0.5000001], 1) == [1, 0]
+  expect faces_of([0.499999, 0.500001], 1) == [0, 1]
+}
+
 // README.md's rule, in exact fractions of the weights' total.
 fn by_hand(weights: [Int], faces: Int) -> List<Int> {
   total = weights.sum()

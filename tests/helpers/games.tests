@@ -4,10 +4,15 @@ import hidden_strategies { Action, Decision, Game, Turn }
 import ./trees { Tree }
 
 // README.md's first game.
-pub fn bluffing(stake: F64 = 2.0, high_weight: F64 = 1.0, is_fold_first: Bool = false) -> Tree {
+pub fn bluffing(
+  stake: F64 = 2.0,
+  high_weight: F64 = 1.0,
+  low_weight: F64 = 1.0,
+  is_fold_first: Bool = false,
+) -> Tree {
   :draw([
     (high_weight, dealt("high", stake, is_fold_first)),
-    (1.0, dealt("low", -stake, is_fold_first)),
+    (low_weight, dealt("low", -stake, is_fold_first)),
   ])
 }
 
