@@ -1,7 +1,7 @@
 import random
 
 fn shared_out(given: [F64], faces: Faces) -> List<Int> {
-  share_faces(weights.shares(given) else panic("a weight is above 0"), faces)
+  share_faces(weights.chance_probabilities(given) else panic("a weight is above 0"), faces)
 }
 
 test "each action gets its nearest number of faces, and exactly half goes up" {
@@ -81,7 +81,7 @@ test "all the faces are used, and each action is under one from its share" (
   var rng = random.new(seed)
   scales = [0.0, 5e-324, 1e-17, 1e-6, 1.0, 1.0]
   given = List.filled_by(rng.below(200), _ => rng.float() * scales[rng.below(scales.size)]) + [1.0]
-  probabilities = weights.shares(given) else panic("a weight is above 0")
+  probabilities = weights.chance_probabilities(given) else panic("a weight is above 0")
   counts = share_faces(probabilities, faces)
   expect counts.size == given.size and counts.sum() == faces
   for at, count in counts {

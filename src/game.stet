@@ -254,7 +254,8 @@ fn Explorer.add_chance(
   claim identical(@sides, old @sides) and identical(@totals, old @totals)
 
   spec all = outcomes
-  shares = weights.shares(outcomes.map(outcome => outcome.weight)) else fail :bad_weights
+  shares =
+    weights.chance_probabilities(outcomes.map(outcome => outcome.weight)) else fail :bad_weights
   while outcomes.pop() is some(outcome) {
     invariant if route.follows(trail, old @sides) {
       @extends(old self, branches(Turn.chance(all), trail, outcomes.size))

@@ -234,47 +234,48 @@ spec fn weighted_sum(values: [F64], shares: [F64], start: Int, end: Int) -> F64 
   weighted_sum(values, shares, start, end - 1) + shares[end - 1] * values[end - 1]
 }
 
-// Takes a weight for each move, and returns its share of the weight in its situation.
-pub fn Side.probabilities(self, move_weights: [F64]) -> List<F64> {
-  require move_weights.size == @move_count
+// Returns the strategy that an iteration plays: each move's share of the regret in its situation.
+pub fn Side.iteration_probabilities(self, regrets: [F64]) -> List<F64> {
+  require regrets.size == @move_count
   claim result.size == @move_count
-  claim if weights.none_below_zero(move_weights) {
-    weights.are_probabilities(result) and weights.are_weights(move_weights[1..])
+  claim if weights.none_below_zero(regrets) {
+    weights.are_probabilities(result) and weights.are_weights(regrets[1..])
   }
 
-  var shares = copy move_weights
+  var shares = copy regrets
   shares[no_move] = 1.0
   for index in 0..@situations.size {
     spec done = first_move(@situations, index)
 
-    invariant if weights.none_below_zero(move_weights) {
+    invariant if weights.none_below_zero(regrets) {
       (every move in 0..done { 0.0 <= shares[move] <= 1.0 })
-        and every move in 1..done { move_weights[move].is_finite() }
+        and every move in 1..done { regrets[move].is_finite() }
     }
 
-    invariant every move in done..@move_count { identical(shares[move], move_weights[move]) }
+    invariant every move in done..@move_count { identical(shares[move], regrets[move]) }
 
     situation = @situations.value_at(index)
-    weights.normalize(edit shares[situation.first..situation.end()])
+    weights.normalize_for_iteration(edit shares[situation.first..situation.end()])
   }
 
   shares
 }
 
-// The same for a strategy that a caller will read. It's slower, and is proved to add up to 1.
-pub fn Side.scaled_probabilities(self, move_weights: [F64]) -> List<F64> {
-  require move_weights.size == @move_count
+// Returns the average strategy: each move's share of the usage in its situation. A caller will read
+// this one, so it's proved to add up to 1.
+pub fn Side.average_probabilities(self, usage: [F64]) -> List<F64> {
+  require usage.size == @move_count
   claim @is_strategy(result)
-  claim every i in 0..@situations.size { @situations.value_at(i).follows(result, move_weights) }
+  claim every i in 0..@situations.size { @situations.value_at(i).follows(result, usage) }
 
-  var shares = copy move_weights
+  var shares = copy usage
   shares[no_move] = 1.0
   for index in 0..@situations.size {
     invariant every move in first_move(@situations, index)..@move_count {
-      identical(shares[move], move_weights[move])
+      identical(shares[move], usage[move])
     }
 
-    invariant every i in 0..index { @situations.value_at(i).follows(shares, move_weights) }
+    invariant every i in 0..index { @situations.value_at(i).follows(shares, usage) }
     invariant every i in 0..index {
       weights.is_distribution(@situations.value_at(i).part_of(shares))
     }
@@ -283,7 +284,7 @@ pub fn Side.scaled_probabilities(self, move_weights: [F64]) -> List<F64> {
     spec before = shares
 
     // allow(slow-guard): it's one more pass over the weights, and no iteration comes here.
-    weights.scale_and_normalize(edit shares[situation.first..situation.end()])
+    weights.normalize_for_average(edit shares[situation.first..situation.end()])
     prove every i in 0..index {
       identical(@situations.value_at(i).part_of(shares), @situations.value_at(i).part_of(before))
     }

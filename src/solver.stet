@@ -132,7 +132,7 @@ fn Learner.new(side: Side) -> Learner {
   claim result.is_sound(side)
 
   zeros = List.filled(side.move_count, 0.0)
-  Learner { regrets: zeros, probabilities: side.probabilities(zeros), usage: zeros }
+  Learner { regrets: zeros, probabilities: side.iteration_probabilities(zeros), usage: zeros }
 }
 
 fn Learner.count_usage(edit self, reach: [F64], iteration: Size) {
@@ -164,5 +164,5 @@ fn Learner.learn(edit self, side: Side, take final_gains: List<F64>) {
     values[situation.previous] += expected
   }
 
-  @probabilities = side.probabilities(@regrets)
+  @probabilities = side.iteration_probabilities(@regrets)
 }

@@ -61,7 +61,7 @@ pub fn Strategy.new(game: Game, player: Player, weight: fn(Str, Str) -> F64) -> 
     given = situations.value_at(index).actions.map(action => weight(view, action))
     prove identical(given, weights_at(side, index, weight))
     spec before = probabilities
-    shares = weights.as_probabilities(given) else fail BadWeights { view }
+    shares = weights.own_probabilities(given) else fail BadWeights { view }
     spec added = shares
     probabilities.append(shares)
     prove identical(situations.value_at(index).part_of(probabilities), added)
@@ -365,7 +365,7 @@ fn Strategy.reach(self) -> List<F64> {
 internal fn from_move_weights(game: Game, player: Player, move_weights: [F64]) -> Strategy {
   claim result.player == player and result.is_for(game) and result.is_in_proportion_to(move_weights)
 
-  Strategy { game, player, probabilities: game.side(player).scaled_probabilities(move_weights) }
+  Strategy { game, player, probabilities: game.side(player).average_probabilities(move_weights) }
 }
 
 pub spec fn Strategy.is_for(self, game: Game) -> Bool { identical(@game, game) }

@@ -1,10 +1,12 @@
-// Turns weights into probabilities.
+// Turns the weights of one event or one view into probabilities. Those of chance and of a caller's
+// own strategy come from outside, and are checked. The solver's, for an iteration or an average,
+// are normalized in place.
 
 part proofs/weights
 
-// Returns each weight's share of the total. Returns none unless every weight is finite and at
-// least 0, and one is above 0.
-pub fn shares(weights: [F64]) -> List<F64>? {
+// Returns each outcome's share of the total weight. Returns none unless every weight is finite and
+// at least 0, and one is above 0.
+pub fn chance_probabilities(weights: [F64]) -> List<F64>? {
   claim (result is not none) == can_share(weights)
   claim if result is some(found) {
     is_distribution(found) and are_shares(found, scaled(weights))
@@ -15,48 +17,32 @@ pub fn shares(weights: [F64]) -> List<F64>? {
   if largest == 0.0 { return none }
 
   var found = copy weights
-  scale_and_normalize(edit found)
+  normalize_for_average(edit found)
   found
 }
 
-// Like shares, but weights that are already probabilities stay as they are, since dividing them
-// again could change their last digits. It allows all the rounding that a strategy may have.
-pub fn as_probabilities(take weights: List<F64>) -> List<F64>? {
+// How far rounding may take a view's total from 1, for each of its actions. Every strategy is
+// proved to be within this, so a saved one is always recognized.
+const rounding_per_action = 2e-15
+
+// For a view of a caller's own strategy. The weights are treated as chance's are, unless they're
+// already probabilities. Those are kept, since dividing them again could change their last digits.
+pub fn own_probabilities(take weights: List<F64>) -> List<F64>? {
   claim (result is not none) == can_share(old weights)
   claim if result is some(found) { is_distribution(found) and found.size == (old weights).size }
   claim if is_distribution(old weights) { result is some(found) and identical(found, old weights) }
 
   if weights.all(weight => 0.0 <= weight <= 1.0)
-      and (weights.sum() - 1.0).abs() <= F64(weights.size) * 2e-15 {
-    proof scaled_total(weights)
+      and (weights.sum() - 1.0).abs() <= F64(weights.size) * rounding_per_action {
+    proof total_of_probabilities(weights)
     return weights
   }
 
-  shares(weights)
-}
-
-// Like normalize, for weights of any size. Scaling the largest to 1 keeps their total far from both
-// 0 and infinity.
-pub fn scale_and_normalize(edit weights: [F64]) {
-  require weights.size > 0, weights.all(weight => weight.is_finite() and weight >= 0.0)
-  claim is_distribution(weights) and are_shares(weights, scaled(old weights))
-
-  largest = weights.max() else panic("there's a weight")
-  spec given = weights
-  if largest > 0.0 {
-    for edit weight in weights { weight /= largest }
-    prove every at, weight in weights { identical(weight, given[at] / largest) }
-    prove any weight in weights { weight == 1.0 }
-  }
-
-  prove identical(weights, scaled(given))
-  prove are_probabilities(weights)
-  proof scaled_total(weights)
-  normalize(edit weights)
+  chance_probabilities(weights)
 }
 
 // Replaces each weight by its share of the total, or by an equal share if they're all 0.
-pub fn normalize(edit weights: [F64]) {
+pub fn normalize_for_iteration(edit weights: [F64]) {
   spec given = old weights
 
   // A weight that's infinite or NaN panics.
@@ -90,6 +76,26 @@ pub fn normalize(edit weights: [F64]) {
   proof if given.size > 0 and are_weights(given) and is_moderate(given.sum()) {
     shares_add_up(weights, given)
   }
+}
+
+// Like normalize_for_iteration, but slower, and proved to add up to 1 for weights of any size. It
+// first scales the largest to 1, which keeps their total far from both 0 and infinity.
+pub fn normalize_for_average(edit weights: [F64]) {
+  require weights.size > 0, weights.all(weight => weight.is_finite() and weight >= 0.0)
+  claim is_distribution(weights) and are_shares(weights, scaled(old weights))
+
+  largest = weights.max() else panic("there's a weight")
+  spec given = weights
+  if largest > 0.0 {
+    for edit weight in weights { weight /= largest }
+    prove every at, weight in weights { identical(weight, given[at] / largest) }
+    prove any weight in weights { weight == 1.0 }
+  }
+
+  prove identical(weights, scaled(given))
+  prove are_probabilities(weights)
+  proof total_of_probabilities(weights)
+  normalize_for_iteration(edit weights)
 }
 
 pub spec fn none_below_zero(numbers: [F64]) -> Bool {

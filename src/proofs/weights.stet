@@ -81,7 +81,7 @@ proof fn partial_sums_grow(weights: [F64], fewer: Int, more: Int) {
 }
 
 // Adding 1 to 1e17 leaves it as it is, so no total of probabilities gets past that.
-proof fn scaled_total(weights: [F64]) {
+proof fn total_of_probabilities(weights: [F64]) {
   require are_probabilities(weights)
   claim 0.0 <= weights.sum() <= 1e17
   claim every weight in weights { weight <= weights.sum() }
@@ -89,7 +89,7 @@ proof fn scaled_total(weights: [F64]) {
 
   if weights.size > 0 {
     last = weights.size - 1
-    scaled_total(weights[..last])
+    total_of_probabilities(weights[..last])
     prove identical(weights.sum(), weights[..last].sum() + weights[last])
   }
 }
