@@ -5,68 +5,70 @@ part of game
 // Returns what each of the player's moves gains in the plays where it's their last, weighted by how
 // likely chance and the opponent are to go along.
 internal fn Game.final_gains(self, player: Player, opponent_reach: [F64]) -> List<F64> {
-  claim result.size == @side(player).move_count
+  claim @are_final_totals(result, @payoffs_to(player), player, opponent_reach)
 
-  // Every ending counts once, toward the player's last move in it.
-  claim every move, gain in result {
-    identical(gain, total_gain(@endings.value, player, move, opponent_reach))
-  }
-
-  own = Int(player)
-  other = Int(player.opponent())
   sign = if player is :first { 1.0 } else { -1.0 }
-
-  var gains = List.filled(@side(player).move_count, 0.0)
-  for at, ending in @endings.value {
-    invariant every move, gain in gains {
-      identical(gain, total_gain(@endings.value[..at], player, move, opponent_reach))
-    }
-
-    gains[ending.moves[own]] += sign * ending.payoff * opponent_reach[ending.moves[other]]
-  }
-
-  gains
-}
-
-// Adds up what the player wins in each ending that has this move as their last.
-spec fn total_gain(endings: [Ending], player: Player, move: Int, opponent_reach: [F64]) -> F64 {
-  endings
-    .filter(ending => ending.moves[Int(player)] == move)
-    .sum(ending => ending.gain(player, opponent_reach))
-}
-
-spec fn Ending.gain(self, player: Player, opponent_reach: [F64]) -> F64 {
-  (sign, theirs) = if player is :first { (1.0, @moves[1]) } else { (-1.0, @moves[0]) }
-  sign * @payoff * (opponent_reach.get(theirs) else 0.0)
+  @final_totals(player, opponent_reach, (_, ending) => sign * ending.payoff)
 }
 
 // Like final_gains, for a game in which every play would pay the player 1.
 fn Game.final_chances(self, player: Player, opponent_reach: [F64]) -> List<F64> {
-  claim result.size == @side(player).move_count
+  claim @are_final_totals(result, @chances.value, player, opponent_reach)
 
-  // Every ending counts once, toward the player's last move in it.
-  claim every move, chance in result {
-    identical(chance, @chance_after(player, move, opponent_reach, @endings.value.size))
-  }
+  @final_totals(player, opponent_reach, (at, _) => @chances.value[at])
+}
 
+// Returns a total for each of the player's moves. `amount` takes an ending's index and the ending.
+fn Game.final_totals(
+  self,
+  player: Player,
+  opponent_reach: [F64],
+  amount: fn(Int, Ending) -> F64,
+) -> List<F64> {
   own = Int(player)
   other = Int(player.opponent())
 
-  var chances = List.filled(@side(player).move_count, 0.0)
+  var totals = List.filled(@side(player).move_count, 0.0)
   for at, ending in @endings.value {
-    chances[ending.moves[own]] += @chances.value[at] * opponent_reach[ending.moves[other]]
+    totals[ending.moves[own]] += amount(at, ending) * opponent_reach[ending.moves[other]]
   }
 
-  chances
+  totals
 }
 
-// Of the first `count` endings, adds up the chances of those where this is the player's last move.
-spec fn Game.chance_after(self, player: Player, move: Int, reach: [F64], count: Int) -> F64 {
-  ending = @endings.value.get(count - 1) else return 0.0
-  earlier = @chance_after(player, move, reach, count - 1)
+// Every ending's amount counts once, toward the player's last move in it.
+spec fn Game.are_final_totals(
+  self,
+  totals: [F64],
+  amounts: [F64],
+  player: Player,
+  opponent_reach: [F64],
+) -> Bool {
+  totals.size == @side(player).move_count and every move, total in totals {
+    identical(total, final_total(@endings.value, amounts, player, move, opponent_reach))
+  }
+}
+
+// Adds up the amounts of the endings that have this move as the player's last, each multiplied by
+// the opponent's reach.
+spec fn final_total(
+  endings: [Ending],
+  amounts: [F64],
+  player: Player,
+  move: Int,
+  reach: [F64],
+) -> F64 {
+  ending = endings.last() else return 0.0
+  last = endings.size - 1
+  earlier = final_total(endings[..last], amounts, player, move, reach)
   (ours, theirs) = if player is :first { (0, 1) } else { (1, 0) }
   if ending.moves[ours] != move { return earlier }
-  earlier + (@chances.value.get(count - 1) else 0.0) * (reach.get(ending.moves[theirs]) else 0.0)
+  earlier + (amounts.get(last) else 0.0) * (reach.get(ending.moves[theirs]) else 0.0)
+}
+
+spec fn Game.payoffs_to(self, player: Player) -> [F64] {
+  sign = if player is :first { 1.0 } else { -1.0 }
+  @endings.value.map(ending => sign * ending.payoff)
 }
 
 // Returns how likely chance and the opponent are to lead to each of the player's situations.
