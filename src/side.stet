@@ -200,17 +200,25 @@ pub fn Side.expected_values(self, take final_gains: List<F64>, probabilities: [F
   var values = take final_gains
   for index in reverse 0..@situations.size {
     situation = @situations.value_at(index)
-    var expected = 0.0
-    for move in situation.first..situation.end() {
-      invariant identical(expected, weighted_sum(values, probabilities, situation.first, move))
-
-      expected += probabilities[move] * values[move]
-    }
-
+    expected = situation.expected_value(values, probabilities)
     values[situation.previous] += expected
   }
 
   values
+}
+
+// Takes a value and a probability for each of the player's moves, and averages this situation's.
+pub fn Situation.expected_value(self, values: [F64], probabilities: [F64]) -> F64 {
+  var expected = 0.0
+  for move in @first..@end() {
+    invariant if @end() <= min(values.size, probabilities.size) {
+      identical(expected, weighted_sum(values, probabilities, @first, move))
+    }
+
+    expected += probabilities[move] * values[move]
+  }
+
+  expected
 }
 
 // Each situation from this index on has added its average to the move that leads to it.

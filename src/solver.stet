@@ -143,6 +143,8 @@ fn Learner.count_usage(edit self, reach: [F64], iteration: Size) {
   for move, probability in reach { @usage[move] += weight * probability }
 }
 
+// This makes the backward pass of Side.expected_values itself, to update the regrets on the way.
+// Calling that would take a second pass, which makes an iteration about a tenth slower.
 fn Learner.learn(edit self, side: Side, take final_gains: List<F64>) {
   claim if (old self).is_sound(side) { @is_sound(side) }
 
@@ -154,9 +156,7 @@ fn Learner.learn(edit self, side: Side, take final_gains: List<F64>) {
     }
 
     situation = side.situations.value_at(index)
-    var expected = 0.0
-    for move in situation.first..situation.end() { expected += @probabilities[move] * values[move] }
-
+    expected = situation.expected_value(values, @probabilities)
     for move in situation.first..situation.end() {
       @regrets[move] = max(@regrets[move] + (values[move] - expected), 0.0)
     }
