@@ -4,6 +4,7 @@
 pub module
 
 import ./src/appraisal
+import ./src/die
 import ./src/game
 import ./src/matchup
 import ./src/refusal
@@ -37,7 +38,7 @@ pub type Step = refusal.Step
 pub type BadDecision = refusal.BadDecision
 pub type Conflict = side.Conflict
 pub type BadWeights = strategy.BadWeights
-pub type BadDie = strategy.BadDie
+pub type BadDie = die.BadDie
 pub type Mismatch = matchup.Mismatch
 
 // Solves a game in one run. To watch the gap and go on for longer, use a Solver.

@@ -8,6 +8,15 @@ pub const max_faces = 1_000_000
 
 pub type Faces = Int where 1 <= it <= max_faces
 
+// No die has this many faces.
+pub data BadDie { faces: Int }
+
+BadDie is Shown {
+  fn text(self) -> Text {
+    "a die has from 1 to {max_faces.with_commas()} faces, not {@faces}"
+  }
+}
+
 // Replaces each of a view's probabilities by its share of the die's faces.
 pub fn round(edit probabilities: [F64], faces: Faces) {
   claim if weights.are_probabilities(old probabilities) {

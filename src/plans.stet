@@ -1,5 +1,5 @@
-// What it means for a response to be the best, for the claim on Strategy.best_response. None of
-// this runs.
+// What it means for a response to be the best, for the claims on best_play and
+// Strategy.best_response. None of this runs.
 
 import ./side { Side }
 

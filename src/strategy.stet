@@ -1,15 +1,16 @@
-// One player's way to play a game, and the best that an opponent can do against it.
+// One player's way to play a game, and how to build and read one.
 
 import math
 import ./appraisal { Appraisal, Moves, fit }
-import ./die { Faces, max_faces }
+import ./best_play { best_play }
+import ./die { BadDie, Faces }
 import ./game { Game }
 import ./plans
 import ./rules { Player }
 import ./side { Side, first_move, no_move }
 import ./weights
 
-part proofs/strategy
+part strategy/measuring, strategy/rounding, proofs/strategy
 
 // It holds one probability for each of the player's moves. So it has nowhere to keep one for an
 // illegal action, or a second one for a look-alike situation.
@@ -167,158 +168,6 @@ pub spec fn Strategy.is_legal(self, view: Str, action: Str) -> Bool {
   @game.side(@player).situations.get(view) is some(situation) and situation.actions.has(action)
 }
 
-// No die has this many faces.
-pub data BadDie { faces: Int }
-
-BadDie is Shown {
-  fn text(self) -> Text {
-    "a die has from 1 to {max_faces.with_commas()} faces, not {@faces}"
-  }
-}
-
-// Returns a strategy that one roll of this die can play at each view. Each action gets its nearest
-// number of faces, unless those don't add up to the die. Then the closest calls go the other way.
-pub fn Strategy.rounded(self, faces: Int) -> Strategy fails BadDie {
-  claim if 1 <= faces <= 1_000_000 {
-    succeeds and result.is_rounding_of(self, faces)
-  } else {
-    fails BadDie { faces: given } and given == faces
-  }
-
-  size = Faces.of(faces) else fail BadDie { faces }
-  var probabilities = copy @probabilities
-  situations = @game.side(@player).situations
-  for index in 0..situations.size {
-    invariant every move in first_move(situations, index)..probabilities.size {
-      identical(probabilities[move], @probabilities[move])
-    }
-
-    invariant every i in 0..index {
-      done = situations.value_at(i)
-      weights.is_distribution(done.part_of(probabilities))
-        and die.is_rounding(done.part_of(probabilities), done.part_of(@probabilities), size)
-    }
-
-    situation = situations.value_at(index)
-    spec before = probabilities
-    prove identical(situation.part_of(probabilities), situation.part_of(@probabilities))
-    die.round(edit probabilities[situation.first..situation.end()], size)
-    prove every i in 0..index {
-      identical(
-        situations.value_at(i).part_of(probabilities),
-        situations.value_at(i).part_of(before),
-      )
-    }
-  }
-
-  Strategy { game: @game, player: @player, probabilities }
-}
-
-// It's for the same player and game, and every view is rounded.
-internal spec fn Strategy.is_rounding_of(self, original: Strategy, faces: Faces) -> Bool {
-  situations = @game.side(@player).situations
-  @player == original.player and @is_for(original.game) and every i in 0..situations.size {
-    situation = situations.value_at(i)
-    die.is_rounding(
-      situation.part_of(@probabilities),
-      situation.part_of(original.probabilities),
-      faces,
-    )
-  }
-}
-
-// A perfect opponent's strategy, and what it wins for that opponent in an average play.
-pub data BestResponse { strategy: Strategy, value: F64 }
-
-// The opponent knows this strategy, but sees no more of a play than the rules show. It picks one
-// action in each situation, which is the first of those that tie.
-pub fn Strategy.best_response(self) -> BestResponse {
-  claim result.strategy.player != @player and result.strategy.is_for(@game)
-
-  // It follows one plan and wins what that plan is worth, and no other plan is worth more.
-  claim any plan: List<Size> {
-    responder = @game.side(result.strategy.player)
-    gains = @game.final_gains(result.strategy.player, @reach())
-    plan.size == responder.situations.size
-      and plans.plays(responder, result.strategy.probabilities, plan)
-      and identical(result.value, plans.worth(responder, gains, plan)[no_move])
-      and plans.is_best(responder, gains, plan)
-  }
-
-  opponent = @player.opponent()
-  best = best_play(@game.side(opponent), @game.final_gains(opponent, @reach()))
-  strategy = Strategy { game: @game, player: opponent, probabilities: best.probabilities }
-  BestResponse { strategy, value: best.values[no_move] }
-}
-
-// Each list has a number for each move. A move's value is what it gains by itself, and what the
-// best moves after it gain.
-internal data BestPlay { probabilities: List<F64>, values: List<F64> }
-
-// Takes what each move gains in the plays where it's the player's last.
-internal fn best_play(side: Side, take final_gains: List<F64>) -> BestPlay {
-  require final_gains.size == side.move_count
-  claim side.is_strategy(result.probabilities)
-  claim any plan: List<Size> {
-    plan.size == side.situations.size
-      and plans.plays(side, result.probabilities, plan)
-      and identical(result.values, plans.worth(side, old final_gains, plan))
-      and plans.is_best(side, old final_gains, plan)
-  }
-
-  var values = take final_gains
-  var probabilities = List.filled(side.move_count, 0.0)
-  probabilities[no_move] = 1.0
-  spec gains = values
-  spec var plan = List<Size>()
-
-  // Going backward, a move's value has all that follows it by the time that it's compared.
-  for index in reverse 0..side.situations.size {
-    invariant plan.size == side.situations.size - index and plans.plays(side, probabilities, plan)
-    invariant identical(values, plans.worth(side, gains, plan)) and plans.is_best(side, gains, plan)
-    invariant every move in 1..first_move(side.situations, index) { probabilities[move] == 0.0 }
-    invariant every i in index..side.situations.size {
-      weights.is_distribution(side.situations.value_at(i).part_of(probabilities))
-    }
-
-    situation = side.situations.value_at(index)
-    best = situation.first + position_of_best(values[situation.first..situation.end()])
-    probabilities[best] = 1.0
-    proof weights.one_choice_adds_up(situation.part_of(probabilities), best - situation.first)
-
-    proof plans.one_more_best_move(side, gains, plan, best)
-    spec plan = [Size(best)] + plan
-    values[situation.previous] += values[best]
-  }
-
-  BestPlay { probabilities, values }
-}
-
-fn position_of_best(values: [F64]) -> Size {
-  claim result < values.size
-  claim if every value in values { not value.is_nan() } {
-    (every value in values { value <= values[result] })
-      and every at in 0..result { values[at] < values[result] }
-  }
-
-  values.find_max_by(value => value) else panic("every situation has an action")
-}
-
-// Returns what this strategy wins in an average play against one of the opponent's in the same
-// game.
-internal fn Strategy.value_against(self, other: Strategy) -> F64 {
-  require other.player != @player
-
-  // No move is left out of the sum.
-  claim any math.dot<F64>(gains, reach) returned total {
-    identical(gains, @game.final_gains(@player, other.reach()))
-      and identical(reach, @reach())
-      and identical(total, result)
-  }
-
-  math.dot(@game.final_gains(@player, other.reach()), @reach())
-}
-
 // Appraises each of this strategy's views, in order, against one of the opponent's in the same
 // game.
 internal fn Strategy.appraise_against(self, other: Strategy) -> List<Appraisal> {
@@ -352,13 +201,6 @@ internal fn Strategy.appraise_against(self, other: Strategy) -> List<Appraisal> 
   List.filled_by(side.situations.size, index => {
     moves.appraise(side.situations.key_at(index), side.situations.value_at(index), arrivals[index])
   })
-}
-
-fn Strategy.reach(self) -> List<F64> {
-  claim @game.side(@player).is_reach(result, @probabilities)
-  claim weights.are_probabilities(result)
-
-  @game.side(@player).reach(@probabilities)
 }
 
 // Plays each move in proportion to its weight.
