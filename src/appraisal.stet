@@ -1,6 +1,8 @@
 // What a player's actions are worth at one view, and what their mix costs them there.
 
+import ./best_play { best_play }
 import ./side { Side, Situation }
+import ./strategy { Strategy }
 import ./weights { are_probabilities }
 
 // Winnings are counted for the player who decides at the view. If chance and the opponent lead to
@@ -36,14 +38,58 @@ internal spec fn Appraisal.fits(self, view: Str, situation: Situation) -> Bool {
 }
 
 // There's one for each of the side's views, in order.
-pub spec fn fit(appraisals: [Appraisal], side: Side) -> Bool {
+pub spec fn cover_every_view(appraisals: [Appraisal], side: Side) -> Bool {
   appraisals.size == side.situations.size and every index, appraisal in appraisals {
     appraisal.fits(side.situations.key_at(index), side.situations.value_at(index))
   }
 }
 
+// Appraises each of a strategy's views, in order, against one of the opponent's in the same game.
+internal fn appraise_views(own: Strategy, other: Strategy) -> List<Appraisal> {
+  require other.player != own.player
+  claim cover_every_view(result, own.game.side(own.player))
+
+  // The worths follow this strategy's mixes, and the best worths the plan of the best response.
+  claim every index, appraisal in result {
+    own_side = own.game.side(own.player)
+    final_gains = own.game.final_gains(own.player, other.reach())
+    appraisal.is_from(
+      MoveNumbers {
+        probabilities: own.probabilities,
+        reach: own.reach(),
+        values: own_side.with_averages(final_gains, own.probabilities, 0),
+        best_values: best_play(own_side, final_gains).values,
+      },
+      own_side.situations.value_at(index),
+      own.game.arrivals(own.player, other.reach())[index],
+    )
+  }
+
+  side = own.game.side(own.player)
+  opponent_reach = other.reach()
+  gains = own.game.final_gains(own.player, opponent_reach)
+  arrivals = own.game.arrivals(own.player, opponent_reach)
+  reach = own.reach()
+  values = side.expected_values(gains, own.probabilities)
+  best = best_play(side, gains)
+  numbers = MoveNumbers {
+    probabilities: own.probabilities,
+    reach,
+    values,
+    best_values: best.values,
+  }
+
+  List.filled_by(side.situations.size, index => {
+    numbers.appraise(
+      side.situations.key_at(index),
+      side.situations.value_at(index),
+      arrivals[index],
+    )
+  })
+}
+
 // Each list has a number for each of one player's moves.
-pub data Moves {
+data MoveNumbers {
   probabilities: [F64],
   reach: [F64],
   // What the move wins, if the player goes on with their strategy or with the best one. Each play
@@ -54,13 +100,13 @@ pub data Moves {
 
 // There are worths unless the arrival is under 1e-300, and each is its own move's value for one
 // visit.
-internal spec fn Appraisal.is_from(self, moves: Moves, situation: Situation, arrival: F64) -> Bool {
+spec fn Appraisal.is_from(self, numbers: MoveNumbers, situation: Situation, arrival: F64) -> Bool {
   loss = @loss else return arrival < 1e-300
   not arrival < 1e-300
-    and are_per_visit(@worths.values(), situation.part_of(moves.values), arrival)
-    and are_per_visit(@best_worths.values(), situation.part_of(moves.best_values), arrival)
-    and is_loss(loss, situation.part_of(moves.probabilities), @best_worths.values())
-    and moves.reach.get(situation.previous) is some(own)
+    and are_per_visit(@worths.values(), situation.part_of(numbers.values), arrival)
+    and are_per_visit(@best_worths.values(), situation.part_of(numbers.best_values), arrival)
+    and is_loss(loss, situation.part_of(numbers.probabilities), @best_worths.values())
+    and numbers.reach.get(situation.previous) is some(own)
     and identical(@frequency, min(own * arrival, 1.0))
 }
 
@@ -83,7 +129,7 @@ spec fn shortfall(mix: [F64], worths: [F64], largest: F64) -> F64 {
 const min_arrival = 1e-300
 
 // `arrival` is how likely chance and the opponent are to lead to the situation.
-pub fn Moves.appraise(self, view: Str, situation: Situation, arrival: F64) -> Appraisal {
+fn MoveNumbers.appraise(self, view: Str, situation: Situation, arrival: F64) -> Appraisal {
   claim result.is_from(self, situation, arrival)
   claim if are_probabilities(situation.part_of(@probabilities)) and are_probabilities(@reach) {
     result.fits(view, situation)

@@ -1,6 +1,6 @@
 // Two strategies against each other, and how each does at every view.
 
-import ./appraisal { Appraisal, fit }
+import ./appraisal { Appraisal, appraise_views, cover_every_view }
 import ./game { Game }
 import ./rules { Player }
 import ./strategy { Strategy }
@@ -12,7 +12,9 @@ pub type Matchup {
   // For each player, in the order of their views.
   appraisals: [List<Appraisal>; 2],
 }
-  claim every player: Player { fit(@appraisals[Int(player)], @game.side(player)) }
+  claim every player: Player {
+    cover_every_view(@appraisals[Int(player)], @game.side(player))
+  }
 
 // Why two strategies can't meet.
 pub type Mismatch = same_player(Player) | different_games
@@ -45,7 +47,7 @@ pub fn Matchup.new(one: Strategy, other: Strategy) -> Matchup fails Mismatch {
 
   first = if one.player is :first { one } else { other }
   second = if one.player is :first { other } else { one }
-  appraisals = [first.appraise_against(second), second.appraise_against(first)]
+  appraisals = [appraise_views(first, second), appraise_views(second, first)]
   Matchup { game: first.game, value: first.value_against(second), appraisals }
 }
 
@@ -55,8 +57,8 @@ pub spec fn Matchup.is_of(self, first: Strategy, second: Strategy) -> Bool {
     and second.player is :second
     and first.is_for(@game)
     and identical(@value, first.value_against(second))
-    and identical(@appraisals[0], first.appraise_against(second))
-    and identical(@appraisals[1], second.appraise_against(first))
+    and identical(@appraisals[0], appraise_views(first, second))
+    and identical(@appraisals[1], appraise_views(second, first))
 }
 
 // Returns none if the player never has this view.

@@ -1,7 +1,6 @@
 // One player's way to play a game, and how to build and read one.
 
 import math
-import ./appraisal { Appraisal, Moves, fit }
 import ./best_play { best_play }
 import ./die { BadDie, Faces }
 import ./game { Game }
@@ -17,7 +16,7 @@ part strategy/measuring, strategy/rounding, proofs/strategy
 pub type Strategy {
   internal readonly game: Game,
   pub readonly player: Player,
-  probabilities: List<F64>,
+  internal readonly probabilities: List<F64>,
 }
   claim @game.side(@player).is_strategy(@probabilities)
 
@@ -166,41 +165,6 @@ pub spec fn Strategy.is_saved_in(self, weight: fn(Str, Str) -> F64) -> Bool {
 
 pub spec fn Strategy.is_legal(self, view: Str, action: Str) -> Bool {
   @game.side(@player).situations.get(view) is some(situation) and situation.actions.has(action)
-}
-
-// Appraises each of this strategy's views, in order, against one of the opponent's in the same
-// game.
-internal fn Strategy.appraise_against(self, other: Strategy) -> List<Appraisal> {
-  require other.player != @player
-  claim fit(result, @game.side(@player))
-
-  // The worths follow this strategy's mixes, and the best worths the plan of the best response.
-  claim every index, appraisal in result {
-    own = @game.side(@player)
-    final_gains = @game.final_gains(@player, other.reach())
-    appraisal.is_from(
-      Moves {
-        probabilities: @probabilities,
-        reach: @reach(),
-        values: own.with_averages(final_gains, @probabilities, 0),
-        best_values: best_play(own, final_gains).values,
-      },
-      own.situations.value_at(index),
-      @game.arrivals(@player, other.reach())[index],
-    )
-  }
-
-  side = @game.side(@player)
-  opponent_reach = other.reach()
-  gains = @game.final_gains(@player, opponent_reach)
-  arrivals = @game.arrivals(@player, opponent_reach)
-  reach = @reach()
-  values = side.expected_values(gains, @probabilities)
-  best = best_play(side, gains)
-  moves = Moves { probabilities: @probabilities, reach, values, best_values: best.values }
-  List.filled_by(side.situations.size, index => {
-    moves.appraise(side.situations.key_at(index), side.situations.value_at(index), arrivals[index])
-  })
 }
 
 // Plays each move in proportion to its weight.

@@ -41,7 +41,7 @@ internal fn Strategy.value_against(self, other: Strategy) -> F64 {
   math.dot(@game.final_gains(@player, other.reach()), @reach())
 }
 
-fn Strategy.reach(self) -> List<F64> {
+internal fn Strategy.reach(self) -> List<F64> {
   claim @game.side(@player).is_reach(result, @probabilities)
   claim weights.are_probabilities(result)
 
