@@ -1,4 +1,8 @@
 // Shares out the faces of a die among the actions of one view.
+//
+// An action's probability times the die's faces is some whole faces and a leftover, which is a part
+// of one. Each action gets its whole faces, and the spare ones go to the largest leftovers. In a
+// tie, the earlier action has the face.
 
 import ./weights
 
@@ -33,14 +37,7 @@ pub fn round(edit probabilities: [F64], faces: Faces) {
   }
 }
 
-// A leftover is the part of a face that an action has beyond its whole faces. Those this near to
-// the last one that wins a face all tie, so they're under a millionth of a face apart. With whole
-// weights that add up to at most 1,000, F64 moves a leftover by little more than 1e-7 at worst.
-const tie_margin = 4e-7
-
-// Returns how many faces each probability gets. Each gets its whole faces, and the spare ones go to
-// the largest leftovers, which gives the nearest numbers wherever those add up to the die. In a tie
-// the earlier action has the face.
+// Returns how many faces each probability gets.
 fn share_faces(probabilities: [F64], faces: Faces) -> List<Int> {
   claim result.size == probabilities.size
   claim if weights.are_probabilities(probabilities) {
@@ -53,7 +50,7 @@ fn share_faces(probabilities: [F64], faces: Faces) -> List<Int> {
     (probability * F64(faces)).to_int() else panic("a probability is finite")
   })
 
-  var spare = faces - counts.sum()
+  spare = faces - counts.sum()
   prove every at, count in counts { count == whole_faces(probabilities[at], faces) }
   if spare == 0 { return counts }
 
@@ -62,47 +59,70 @@ fn share_faces(probabilities: [F64], faces: Faces) -> List<Int> {
     identical(leftover, leftover_of(probabilities[at], faces))
   }
 
-  cutoff = leftovers.sorted_by(leftover => -leftover)[spare - 1]
-
-  // Among millions of actions the cutoff itself is tiny, and mustn't tie with no leftover at all.
-  low = max(cutoff - tie_margin, cutoff / 2.0)
-  high = cutoff + tie_margin
-  spec whole = counts
-  for at, leftover in leftovers {
-    invariant counts.size == whole.size and spare == faces - counts.sum()
-
-    if leftover > high {
-      counts[at] += 1
-      spare -= 1
-    }
-  }
-
-  // Those that tie have the rest, in order.
-  spec var served = 0
-  for at, leftover in leftovers {
-    invariant counts.size == whole.size and spare == faces - counts.sum()
-    invariant served <= at and (served == at or spare <= 0)
-
-    // A leftover has a face if it's above the tie, or is in it and came before the faces ran out.
-    invariant every i, count in counts {
-      is_up = leftovers[i] > high or (i < served and leftovers[i] > low)
-      count == whole[i] + if is_up { 1 } else { 0 }
-    }
-
-    spec served = if spare > 0 { at + 1 } else { served }
-    if spare > 0 and low < leftover <= high {
-      counts[at] += 1
-      spare -= 1
-    }
-  }
-
-  if spare != 0 { panic("the probabilities add up to 1") }
+  tie = tie_for_last_face(leftovers, spare)
+  deal_spare_faces(edit counts, leftovers, tie, spare)
   proof if weights.are_probabilities(probabilities) {
-    narrow_band(cutoff)
-    spare_faces_are_fair(counts, probabilities, faces, low, high, served)
+    spare_faces_are_fair(counts, probabilities, faces, tie)
   }
 
   counts
+}
+
+// The leftovers that are above `low`, and no more than `high`, count as equal.
+data Tie { low: F64, high: F64 }
+
+// Leftovers this near to the last one that wins a face all tie, so they're under a millionth of a
+// face apart. With whole weights that add up to at most 1,000, F64 moves a leftover by little more
+// than 1e-7 at worst.
+const tie_margin = 4e-7
+
+fn tie_for_last_face(leftovers: [F64], spare: Int) -> Tie {
+  // The 2.0 is leftover_of's limit.
+  claim if every leftover in leftovers { 0.0 <= leftover <= 2.0 } { result.is_narrow() }
+
+  cutoff = leftovers.sorted_by(leftover => -leftover)[spare - 1]
+
+  // Among millions of actions the cutoff itself is tiny, and mustn't tie with no leftover at all.
+  Tie { low: max(cutoff - tie_margin, cutoff / 2.0), high: cutoff + tie_margin }
+}
+
+// Gives a face to each leftover that's above the tie, and the rest to those in it, in order.
+fn deal_spare_faces(edit counts: List<Int>, leftovers: [F64], tie: Tie, spare: Int) {
+  spec whole = old counts
+
+  require counts.size == leftovers.size
+
+  claim counts.size == whole.size and counts.sum() == whole.sum() + spare
+  claim any served: Int {
+    every i, count in counts { count == whole[i] + tie.faces_won(leftovers[i], i < served) }
+  }
+
+  var undealt = spare
+  for at, leftover in leftovers {
+    invariant counts.size == whole.size and counts.sum() + undealt == whole.sum() + spare
+
+    if leftover > tie.high {
+      counts[at] += 1
+      undealt -= 1
+    }
+  }
+
+  spec var served = 0
+  for at, leftover in leftovers {
+    invariant counts.size == whole.size and counts.sum() + undealt == whole.sum() + spare
+    invariant served <= at and (served == at or undealt <= 0)
+    invariant every i, count in counts {
+      count == whole[i] + tie.faces_won(leftovers[i], i < served)
+    }
+
+    spec served = if undealt > 0 { at + 1 } else { served }
+    if undealt > 0 and tie.low < leftover <= tie.high {
+      counts[at] += 1
+      undealt -= 1
+    }
+  }
+
+  if undealt != 0 { panic("the probabilities add up to 1") }
 }
 
 // Each rounded probability is a whole number of faces, and those numbers share out the die. None is
@@ -163,6 +183,8 @@ spec fn whole_faces(probability: F64, faces: Faces) -> Int {
 }
 
 spec fn leftover_of(probability: F64, faces: Faces) -> F64 {
+  // A leftover is really under 1. But the prover allows for rounding in the subtraction, and the
+  // proofs only need some small limit.
   claim if 0.0 <= probability <= 1.0 { 0.0 <= result <= 2.0 }
 
   probability * F64(faces) - F64(whole_faces(probability, faces))

@@ -67,29 +67,25 @@ proof fn either_way_is_close(probability: F64, faces: Faces) {
   claim if leftover_of(probability, faces) > 0.0 { is_close(whole + 1, probability, faces) }
 }
 
-proof fn narrow_band(cutoff: F64) {
-  require 0.0 <= cutoff <= 2.0
-  claim is_narrow(max(cutoff - tie_margin, cutoff / 2.0), cutoff + tie_margin)
+// 9e-7 is above twice tie_margin, and below the millionth of a face that is_fair allows, so it
+// leaves room for rounding on both sides. The prover needs a limit on the numbers to bound that
+// rounding, and 3.0 is just a round one that's above leftover_of's 2.0 plus the margin.
+spec fn Tie.is_narrow(self) -> Bool { 0.0 <= @low <= @high <= 3.0 and @high - @low < 9e-7 }
+
+// A leftover wins a face if it's above the tie, or is in it and comes before the faces run out.
+spec fn Tie.faces_won(self, leftover: F64, is_in_time: Bool) -> Int {
+  if leftover > @high or (is_in_time and @low < leftover <= @high) { 1 } else { 0 }
 }
 
-spec fn is_narrow(low: F64, high: F64) -> Bool { 0.0 <= low <= high <= 3.0 and high - low < 9e-7 }
-
-// The leftovers between low and high tie, and those before `served` had a face.
-proof fn spare_faces_are_fair(
-  counts: [Int],
-  probabilities: [F64],
-  faces: Faces,
-  low: F64,
-  high: F64,
-  served: Int,
-) {
+proof fn spare_faces_are_fair(counts: [Int], probabilities: [F64], faces: Faces, tie: Tie) {
   require weights.are_probabilities(probabilities), counts.size == probabilities.size
-  require is_narrow(low, high),
+  require tie.is_narrow()
+  require any served: Int {
     every at, count in counts {
-      leftover = leftover_of(probabilities[at], faces)
-      is_up = leftover > high or (at < served and leftover > low)
-      count == whole_faces(probabilities[at], faces) + if is_up { 1 } else { 0 }
+      won = tie.faces_won(leftover_of(probabilities[at], faces), at < served)
+      count == whole_faces(probabilities[at], faces) + won
     }
+  }
 
   claim are_close(counts, probabilities, faces) and is_fair(counts, probabilities, faces)
 
