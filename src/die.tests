@@ -4,20 +4,20 @@ fn shared_out(given: [F64], faces: Faces) -> List<Int> {
   share_faces(weights.chance_probabilities(given) else panic("a weight is above 0"), faces)
 }
 
-test "each action gets its nearest number of faces, and exactly half goes up" {
+test "each action gets its whole faces, and a spare one goes to the largest leftover" {
   expect shared_out([62.0, 27.0, 11.0, 1e-7, 0.0], 10) == [6, 3, 1, 0, 0]
   expect share_faces([0.42, 0.33, 0.25], 10) == [4, 3, 3]
   expect share_faces([0.25, 0.25, 0.5], 1) == [0, 0, 1]
   expect share_faces([5e-324, 1.0], max_faces) == [0, max_faces]
 }
 
-test "spare faces go to the actions that were rounded down furthest" {
+test "the largest leftovers win the spare faces, even if they're under half a face" {
   expect shared_out([33.0, 34.0, 33.0], 10) == [3, 4, 3]
   expect shared_out([0.0, 30.0, 30.0, 40.0], 1) == [0, 0, 0, 1]
   expect shared_out([13.0, 24.0, 13.5, 24.5, 14.0, 11.0], 10) == [1, 3, 1, 3, 1, 1]
 }
 
-test "faces that the die lacks come from the actions that were rounded up furthest" {
+test "a leftover of over half a face wins nothing if larger ones take the spare faces" {
   expect shared_out([37.0, 26.0, 37.0], 10) == [4, 2, 4]
   expect shared_out([6.0, 57.0, 37.0, 0.0], 10) == [0, 6, 4, 0]
 }
@@ -59,7 +59,7 @@ test "every way to mix four actions in sixteenths matches dealing the faces one 
   }
 }
 
-test "whole weights get their nearest faces on paper, wherever those add up to the die" {
+test "the largest leftovers give whole weights their nearest faces, if those fill the die" {
   faces = each(1..=20)
   for a in 1..=20 {
     for b in 0..=20 {

@@ -88,7 +88,7 @@ test "a view that the strategy never leads to is rounded too" {
   expect shares(rounded, "start") == [1.0, 0.0] and shares(rounded, "later") == [0.6, 0.2, 0.2]
 }
 
-test "where the nearest faces don't add up to the die, no play is lost or counted twice" {
+test "where even actions can't share the die evenly, no play is lost or counted twice" {
   expect shares(picker([1.0, 1.0, 1.0]).rounded(10), "pick") == [0.4, 0.3, 0.3]
   expect shares(picker([1.0, 1.0]).rounded(5), "pick") == [0.6, 0.4]
 

@@ -29,7 +29,9 @@ test "leftovers tie at a fifth of a millionth of a face apart, and not at two mi
   expect faces_of([0.499999, 0.500001], 1) == [0, 1]
 }
 
-// README.md's rule, in exact fractions of the weights' total.
+// Works in exact fractions of the weights' total. To share no mistake with the package, it takes
+// another way to the same faces: it starts from the nearest numbers, and turns the closest calls
+// until they add up to the die.
 fn by_hand(weights: [Int], faces: Int) -> List<Int> {
   total = weights.sum()
   var counts = weights.map(weight => (2 * weight * faces + total) / (2 * total))

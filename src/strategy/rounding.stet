@@ -2,8 +2,8 @@
 
 part of strategy
 
-// Returns a strategy that one roll of this die can play at each view. Each action gets its nearest
-// number of faces, unless those don't add up to the die. Then the closest calls go the other way.
+// Returns a strategy that one roll of this die can play at each view. Each action gets its whole
+// faces, and the spare ones go to the largest leftovers. In a tie, the earlier action has the face.
 pub fn Strategy.rounded(self, faces: Int) -> Strategy fails BadDie {
   claim if 1 <= faces <= 1_000_000 {
     succeeds and result.is_rounding_of(self, faces)
