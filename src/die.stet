@@ -76,7 +76,8 @@ data Tie { low: F64, high: F64 }
 // than 1e-7 at worst.
 const tie_margin = 4e-7
 
-fn tie_for_last_face(leftovers: [F64], spare: Int) -> Tie {
+// This and deal_spare_faces are inline, since calls would slow the rounding of many small views.
+inline fn tie_for_last_face(leftovers: [F64], spare: Int) -> Tie {
   // The 2.0 is leftover_of's limit.
   claim if every leftover in leftovers { 0.0 <= leftover <= 2.0 } { result.is_narrow() }
 
@@ -87,7 +88,7 @@ fn tie_for_last_face(leftovers: [F64], spare: Int) -> Tie {
 }
 
 // Gives a face to each leftover that's above the tie, and the rest to those in it, in order.
-fn deal_spare_faces(edit counts: List<Int>, leftovers: [F64], tie: Tie, spare: Int) {
+inline fn deal_spare_faces(edit counts: List<Int>, leftovers: [F64], tie: Tie, spare: Int) {
   spec whole = old counts
 
   require counts.size == leftovers.size
